@@ -1,0 +1,20 @@
+# Notes
+
+## Open questions
+SPEC.md is a short brief. These are the readings that the program takes, for the owner to overrule.
+- **What is a costume?** Each role calls for two or three of a hat, a coat and shoes. If every role
+  called for the same pieces, whole costumes would be passed around and single garments almost never.
+- **Who is the rival?** The computer, or a second person at the same keyboard.
+- **What does "printed" mean?** The plan is shown when the game ends, and written to standard output
+  when the program exits. Nothing is sent to a printer, and no file is written.
+- **What if the garments run out first?** The game is a draw.
+
+## Rules that must always hold
+1. No garment is worn by two characters in the same scene.
+2. A costume that's laid down matches in color or in period, and uses only that company's garments.
+3. A rearrangement stands only if every finished costume is still finished and valid. One that's
+   refused changes nothing, and one that keeps the rules is never refused.
+4. A hint that says a garment completes a costume shows the full reassignment, and following it works.
+5. No garment is ever lost or copied: each is in the trunk, on the rack or with one company.
+6. A turn takes one garment, from the section that faces you, and that turns the rack.
+7. The first company to dress its whole cast wins, and nothing changes after that.

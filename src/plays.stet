@@ -1,0 +1,52 @@
+// The plays: their characters, and the scene chart that says who is on stage together.
+
+pub const cast_size = 6
+pub const scene_count = 5
+
+// A character's position in the cast list.
+pub type Role = Int where 0 <= it < cast_size
+
+// The roles that are on stage in one scene.
+pub type Scene = List<Role>
+pub type Chart = [Scene; scene_count]
+
+pub data Script { title: Text, names: [Text; cast_size] }
+pub data Play { script: Script, chart: Chart }
+
+pub const scripts: List<Script> = [
+  Script {
+    title: "The Borrowed Crown",
+    names: ["Queen", "Usurper", "Ghost", "Herald", "Page", "Fool"],
+  },
+  Script {
+    title: "A Wedding at Sea",
+    names: ["Bride", "Captain", "Pirate", "Parson", "Cook", "Mermaid"],
+  },
+  Script {
+    title: "Murder by Teatime",
+    names: ["Sleuth", "Widow", "Colonel", "Vicar", "Maid", "Corpse"],
+  },
+  Script {
+    title: "The Tin Nightingale",
+    names: ["Empress", "Tinker", "Witch", "Miller", "Thief", "Crow"],
+  },
+]
+
+pub const charts: List<Chart> = [
+  [[0, 1], [1, 4, 5], [2, 3, 4], [0, 2, 5], [1, 3, 4]],
+  [[0, 3, 4], [1, 2, 5], [2, 3], [0, 1, 4], [0, 1, 5]],
+  [[3, 4, 5], [0, 1, 5], [2, 3, 4], [1, 3, 4], [0, 2]],
+  [[0, 2, 3], [1, 5], [0, 4, 5], [1, 2, 3], [0, 3, 4]],
+]
+
+pub fn Play.name(self, role: Role) -> Str { @script.names[role] }
+
+// Returns the first scene that has both roles on stage, counting from 0.
+pub fn Play.scene_with(self, one: Role, other: Role) -> Int? {
+  @chart.find_where(scene => scene.has(one) and scene.has(other))
+}
+
+// Returns whether these are two different roles that are ever on stage together.
+pub fn Play.meets(self, one: Role, other: Role) -> Bool {
+  one != other and @scene_with(one, other) is not none
+}

@@ -99,3 +99,17 @@ pub fn Costume.matches(self) -> Bool {
 
   self == Costume {} or @theme() is not none
 }
+
+// Returns a garment that's in both costumes.
+pub fn Costume.shared_with(self, other: Costume) -> Garment? {
+  claim if result is some(garment) { @has(garment) and other.has(garment) }
+  claim if result is none {
+    every garment: Garment { not (@has(garment) and other.has(garment)) }
+  }
+
+  for kind in Kind.all {
+    if @garment(kind) is some(garment) and other.has(garment) { return garment }
+  }
+
+  none
+}

@@ -1,10 +1,19 @@
 // The plays: their characters, and the scene chart that says who is on stage together.
+import ./garments { Kind }
 
 pub const cast_size = 6
 pub const scene_count = 5
 
 // A character's position in the cast list.
 pub type Role = Int where 0 <= it < cast_size
+
+// The three leads call for every kind of garment, and each of the others does without one.
+pub table calls_for(role: Role, kind: Kind) -> Bool {
+  3 | :shoes => false
+  4 | :hat   => false
+  5 | :coat  => false
+  _ | _      => true
+}
 
 // The roles that are on stage in one scene.
 pub type Scene = List<Role>

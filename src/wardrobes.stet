@@ -1,0 +1,119 @@
+// One company's garments, and the costumes that it has laid down. Every change to those goes
+// through `rearrange`.
+import ./garments { Costume, Garment, Kind, is_matching }
+import ./plays { Play, Role, calls_for, cast_size }
+
+// Each role's costume.
+pub type Plan = [Costume; cast_size]
+
+pub const empty_plan: Plan = [Costume {}; cast_size]
+
+pub type Wardrobe {
+  pub readonly play: Play,
+  pub readonly garments: List<Garment> = [],
+  pub readonly plan: Plan = empty_plan,
+}
+  claim has_no_clash(@play, @plan)
+  claim every role in 0..cast_size { is_valid(@garments, role, @plan[role]) }
+
+// No garment is worn by two characters in the same scene.
+pub spec fn has_no_clash(play: Play, plan: Plan) -> Bool {
+  every scene in play.chart {
+    every one in scene {
+      every other in scene {
+        every garment: Garment {
+          one == other or not (plan[one].has(garment) and plan[other].has(garment))
+        }
+      }
+    }
+  }
+}
+
+// The costume matches, and each piece is one that the company owns and the role calls for.
+pub spec fn is_valid(owned: [Garment], role: Role, costume: Costume) -> Bool {
+  is_matching(costume) and every garment: Garment {
+    if costume.has(garment) { owned.has(garment) and calls_for(role, garment.kind) }
+  }
+}
+
+// Returns whether the role has every piece that it calls for.
+pub fn is_finished(plan: Plan, role: Role) -> Bool {
+  claim result == every kind: Kind {
+    if calls_for(role, kind) { plan[role].look(kind) is not none }
+  }
+
+  Kind.all.all(kind => not calls_for(role, kind) or plan[role].look(kind) is not none)
+}
+
+pub fn Wardrobe.new(play: Play) -> Wardrobe { Wardrobe { play } }
+
+pub fn Wardrobe.add(edit self, garment: Garment) { @garments.push(garment) }
+
+// Why a rearrangement can't stand.
+pub type Fault =
+  | clash(Role, Role, Garment)
+  | mismatched(Role)
+  | not_owned(Garment)
+  | not_called_for(Role, Garment)
+  | undressed(Role)
+
+pub spec fn Wardrobe.allows(self, plan: Plan) -> Bool {
+  has_no_clash(@play, plan) and every role in 0..cast_size {
+    is_valid(@garments, role, plan[role])
+      and if is_finished(@plan, role) { is_finished(plan, role) }
+  }
+}
+
+// Returns the first thing that's wrong with putting this plan in place of the one that's laid down.
+pub fn Wardrobe.fault(self, plan: Plan) -> Fault? {
+  claim (result is none) == @allows(plan)
+
+  for role in 0..cast_size {
+    if @costume_fault(role, plan[role]) is some(fault) { return fault }
+    if is_finished(@plan, role) and not is_finished(plan, role) { return Fault.undressed(role) }
+  }
+
+  find_clash(@play, plan)
+}
+
+fn Wardrobe.costume_fault(self, role: Role, costume: Costume) -> Fault? {
+  claim (result is none) == is_valid(@garments, role, costume)
+
+  for kind in Kind.all {
+    garment = costume.garment(kind) else continue
+    if not @garments.has(garment) { return Fault.not_owned(garment) }
+    if not calls_for(role, kind) { return Fault.not_called_for(role, garment) }
+  }
+
+  if costume.matches() { none } else { Fault.mismatched(role) }
+}
+
+fn find_clash(play: Play, plan: Plan) -> Fault? {
+  claim (result is none) == has_no_clash(play, plan)
+
+  for scene in play.chart {
+    for one in scene {
+      for other in scene {
+        if one != other and plan[one].shared_with(plan[other]) is some(garment) {
+          return Fault.clash(one, other, garment)
+        }
+      }
+    }
+  }
+
+  none
+}
+
+pub fn Wardrobe.rearrange(edit self, plan: Plan) {
+  claim succeeds == (old self).allows(plan)
+  claim @plan == if succeeds { plan } else { old @plan }
+  claim @garments == old @garments and @play == old @play
+
+  // A character who has been dressed is never left without a costume.
+  claim every role in 0..cast_size {
+    if is_finished(old @plan, role) { is_finished(@plan, role) }
+  }
+
+  if @fault(plan) is some(fault) { fail fault }
+  @plan = plan
+}

@@ -1,0 +1,53 @@
+import ./samples { card, cards, costume_of, fool, ghost, herald, page, queen, usurper, wardrobe_of }
+
+const reds = "red Tudor hat, red Deco coat, red Greek shoes"
+
+fn plan_of(costumes: [(Role, Str)]) -> Plan {
+  var plan = empty_plan
+  for (role, names) in costumes { plan[role] = costume_of(names) }
+  plan
+}
+
+test "roles that are never on stage together share garments" {
+  var wardrobe = wardrobe_of(cards(reds))
+  wardrobe.rearrange(plan_of([(usurper, reds), (ghost, reds)]))
+  expect is_finished(wardrobe.plan, usurper) and is_finished(wardrobe.plan, ghost)
+}
+
+test "roles in one scene can't share, even in unfinished costumes" {
+  var wardrobe = wardrobe_of(cards(reds))
+  plan = plan_of([(queen, "red Tudor hat"), (fool, "red Tudor hat")])
+  expect wardrobe.rearrange(plan) fails :clash(0, 5, _)
+  expect wardrobe.plan == empty_plan
+}
+
+test "one garment can match by color for one role, and by period for another" {
+  var wardrobe = wardrobe_of(cards("{reds}, blue Deco shoes"))
+  wardrobe.rearrange(plan_of([(queen, reds), (page, "red Deco coat, blue Deco shoes")]))
+  expect is_finished(wardrobe.plan, page)
+}
+
+test "a costume is refused if it's mismatched, borrowed or has a piece too many" {
+  wardrobe = wardrobe_of(cards("{reds}, blue Greek coat"))
+  expect wardrobe.fault(plan_of([(herald, "red Tudor hat, blue Greek coat")]))
+    == :mismatched(herald)
+  expect wardrobe.fault(plan_of([(queen, "gold Deco hat")])) == :not_owned(card("gold Deco hat"))
+  expect wardrobe.fault(plan_of([(page, reds)])) == :not_called_for(page, card("red Tudor hat"))
+}
+
+test "a finished costume can give up a garment only if it gets another" {
+  var wardrobe = wardrobe_of(cards("{reds}, red Greek hat"))
+  wardrobe.rearrange(plan_of([(queen, reds)]))
+
+  var plan = plan_of([(queen, "red Deco coat, red Greek shoes"), (fool, "red Tudor hat")])
+  expect wardrobe.rearrange(plan) fails :undressed(0)
+  plan[queen].hat = card("red Greek hat").look
+  wardrobe.rearrange(plan)
+  expect wardrobe.plan == plan
+}
+
+test "an unfinished costume can be taken apart" {
+  var wardrobe = wardrobe_of(cards(reds))
+  wardrobe.rearrange(plan_of([(queen, "red Tudor hat, red Deco coat")]))
+  wardrobe.rearrange(empty_plan)
+}

@@ -21,6 +21,9 @@ pub fn Garment.name(self) -> Text { "{@look.name()} {@kind.name}" }
 pub const deck_size = 48
 
 pub fn deck() -> List<Garment> {
+  claim result.size == deck_size
+  claim every garment: Garment { result.count(card => card == garment) == 1 }
+
   Kind.all.flat_map(kind => Color.all.flat_map(color => {
     Period.all.map(period => Garment { kind, look: Look { color, period } })
   }))

@@ -7,6 +7,8 @@ pub const scene_count = 5
 // A character's position in the cast list.
 pub type Role = Int where 0 <= it < cast_size
 
+pub const roles: [Role; cast_size] = [0, 1, 2, 3, 4, 5]
+
 // The three leads call for every kind of garment, and each of the others does without one.
 pub table calls_for(role: Role, kind: Kind) -> Bool {
   3 | :shoes => false

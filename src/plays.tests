@@ -9,5 +9,5 @@ test "in every chart, each role goes on stage and has someone to share with" {
   play = Play { script: scripts[0], chart: charts[each(0..charts.size)] }
   role = each(0..cast_size)
   expect play.chart.any(scene => scene.has(role))
-  expect [0, 1, 2, 3, 4, 5].any(other => other != role and not play.meets(role, other))
+  expect roles.any(other => other != role and not play.meets(role, other))
 }

@@ -45,9 +45,17 @@ pub fn is_finished(plan: Plan, role: Role) -> Bool {
   Kind.all.all(kind => not calls_for(role, kind) or plan[role].look(kind) is not none)
 }
 
+pub fn finished_roles(plan: Plan) -> List<Role> {
+  plays.roles.filter(role => is_finished(plan, role))
+}
+
 pub fn Wardrobe.new(play: Play) -> Wardrobe { Wardrobe { play } }
 
 pub fn Wardrobe.add(edit self, garment: Garment) { @garments.push(garment) }
+
+pub spec fn Wardrobe.copies(self, garment: Garment) -> Int {
+  @garments.count(owned => owned == garment)
+}
 
 // Why a rearrangement can't stand.
 pub type Fault =

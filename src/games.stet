@@ -1,0 +1,97 @@
+// A whole game. On its turn, a company drafts one garment and then lays down a plan.
+import random
+import ./garments { Garment }
+import ./plays { Play, cast_size }
+import ./racks { Hook, Rack, Seat, opposite }
+import ./wardrobes { Plan, Wardrobe, is_finished }
+
+// After `won`, the winner is the company whose turn it was.
+pub type Phase = drafting | dressing | won | drawn
+
+pub type Game {
+  pub readonly rack: Rack,
+  pub readonly wardrobes: [Wardrobe; 2],
+  pub readonly turn: Seat,
+  pub readonly phase: Phase = :drafting,
+}
+  // No garment is lost or copied.
+  claim every garment: Garment {
+    @rack.copies(garment) + @wardrobes[0].copies(garment) + @wardrobes[1].copies(garment) == 1
+  }
+
+  // A company has won exactly when its whole cast is dressed, so there are never two winners.
+  claim every seat in 0..2 {
+    (@phase is :won and @turn == seat)
+      == every role in 0..cast_size { is_finished(@wardrobes[seat].plan, role) }
+  }
+
+  claim if @phase is :drafting { @rack.has_offer(@turn) }
+  claim if @phase is :dressing { @rack.is_bare() or @rack.has_offer(opposite(@turn)) }
+  claim if @phase is :drawn { @rack.is_bare() }
+
+// The two plays have the same scene chart, so that neither is easier to dress.
+pub fn Game.deal(edit rng: random.Rng, first: Seat) -> Game {
+  chart = plays.charts[rng.below(plays.charts.size)]
+  scripts = rng.sample(plays.scripts, 2)
+  var stock = garments.deck()
+  rng.shuffle(edit stock)
+  Game.new([Play { script: scripts[0], chart }, Play { script: scripts[1], chart }], stock, first)
+}
+
+pub fn Game.new(bill: [Play; 2], stock: [Garment], first: Seat) -> Game {
+  proved require stock.size == garments.deck_size
+  proved require every garment: Garment { stock.count(card => card == garment) == 1 }
+
+  Game {
+    rack: Rack.new(stock),
+    wardrobes: [Wardrobe.new(bill[0]), Wardrobe.new(bill[1])],
+    turn: first,
+  }
+}
+
+pub fn Game.is_over(self) -> Bool { @phase is :won | :drawn }
+
+// Gives the garment on this hook to the company whose turn it is. Returns none if the hook is
+// empty, or it isn't the time to draft.
+pub fn Game.draft(edit self, hook: Hook) -> Garment? {
+  claim result == if old @phase is :drafting { (old @rack).offer(@turn, hook) } else { none }
+  claim if result is some(garment) {
+    @phase is :dressing
+      and @wardrobes[@turn].garments == (old @wardrobes)[@turn].garments + [garment]
+  } else {
+    self == old self
+  }
+
+  claim @turn == old @turn and @wardrobes[@turn].plan == (old @wardrobes)[@turn].plan
+  claim @wardrobes[opposite(@turn)] == (old @wardrobes)[opposite(@turn)]
+
+  if @phase is not :drafting { return none }
+  garment = try @rack.draft(@turn, hook)
+  @wardrobes[@turn].add(garment)
+  @phase = :dressing
+  garment
+}
+
+// Lays down the plan and ends the turn, or fails with the reason that the plan can't stand.
+pub fn Game.lay_down(edit self, plan: Plan) {
+  require @phase is :dressing
+
+  claim succeeds == (old @wardrobes)[old @turn].allows(plan)
+  claim if fails { self == old self } else { @wardrobes[old @turn].plan == plan }
+  claim if succeeds {
+    @phase is not :dressing and (@turn == old @turn) == @is_over()
+  }
+
+  claim @rack == old @rack
+  claim @wardrobes[opposite(old @turn)] == (old @wardrobes)[opposite(old @turn)]
+
+  @wardrobes[@turn].rearrange(plan)
+  if wardrobes.finished_roles(plan).size == cast_size {
+    @phase = :won
+  } else if @rack.is_bare() {
+    @phase = :drawn
+  } else {
+    @turn = opposite(@turn)
+    @phase = :drafting
+  }
+}

@@ -1,0 +1,75 @@
+import ./garments { Costume, Kind, Look }
+import ./samples { costume_of, crown, queen }
+import ./wardrobes { empty_plan }
+
+fn dealt(seed: Int) -> Game {
+  var rng = random.new(seed)
+  Game.deal(edit rng, 0)
+}
+
+// Takes the first garment that's on offer, and changes no costume.
+fn Game.draft_any(edit self) {
+  if not [0, 1, 2].any(hook => @draft(hook) is not none) { panic("there's nothing to take") }
+}
+
+test "a seed fixes the deal, and the companies get different plays with one chart" (seed: Int) {
+  game = dealt(seed)
+  expect game == dealt(seed)
+  expect game.wardrobes[0].play.chart == game.wardrobes[1].play.chart
+  expect game.wardrobes[0].play.script != game.wardrobes[1].play.script
+}
+
+test "a turn is one garment and then one plan" {
+  var game = dealt(1)
+  offered = game.rack.offer(0, 1)
+  expect game.draft(1) == offered and game.draft(0) is none
+  expect game.wardrobes[0].garments.size == 1
+
+  game.lay_down(empty_plan)
+  expect game.turn == 1 and game.phase is :drafting
+}
+
+test "a plan that's refused doesn't end the turn" {
+  var game = Game.new([crown, crown], garments.deck(), 0), plan = empty_plan
+  game.draft_any()
+  plan[queen] = costume_of("blue Deco shoes")
+  expect game.lay_down(plan) fails :not_owned(_)
+  expect game.turn == 0 and game.phase is :dressing
+}
+
+test "the game is drawn if the rack is emptied first" (seed: Int) {
+  var game = dealt(seed)
+  for _ in 0..garments.deck_size {
+    game.draft_any()
+    game.lay_down(empty_plan)
+  }
+
+  expect game.phase is :drawn and game.draft(0) is none
+}
+
+// Dresses the Queen and the Page in red, the Usurper and the Ghost in gold, and the rest in green.
+fn plan_by_color(owned: [Garment]) -> Plan? {
+  colors: [garments.Color; cast_size] = [:red, :gold, :gold, :green, :red, :green]
+  var plan = empty_plan
+  for role in plays.roles {
+    for kind in Kind.all {
+      if not plays.calls_for(role, kind) { continue }
+      garment = try owned.first_where(each => each.kind == kind and each.look.color == colors[role])
+      plan[role].set(kind, garment.look)
+    }
+  }
+
+  plan
+}
+
+test "the first whole cast wins, and ends the game" {
+  var game = Game.new([crown, crown], garments.deck(), 0)
+  while not game.is_over() {
+    game.draft_any()
+    game.lay_down(plan_by_color(game.wardrobes[game.turn].garments) else empty_plan)
+  }
+
+  expect game.phase is :won and not game.rack.is_bare()
+  expect wardrobes.finished_roles(game.wardrobes[game.turn].plan).size == cast_size
+  expect game.draft(each(0..3)) is none
+}

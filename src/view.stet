@@ -1,15 +1,54 @@
-// What the screen shows, and what each key does.
+// Puts the screen together, and passes keys to the app.
 import extra/term_ui as ui
+import extra/tui { Frame }
 import ./app { App }
-import ./plays { cast_size }
+import ./board { company_names }
+import ./paint
 
 pub fn show(edit app: App) {
-  ui.label(app.play.script.title)
-  for role in 0..cast_size {
-    marks = app.play.chart.map(scene => if scene.has(role) { "●" } else { "·" })
-    ui.label("{app.play.name(role).pad_end(8)}{marks.join(" ")}")
+  ui.with_size((columns, rows) => {
+    fits = columns >= paint.columns and rows >= paint.rows
+    ui.on_event(event => {
+      :key(key, :plain) = event else return false
+
+      // Nobody should play a move that they can't see.
+      if fits { app.press(key) }
+      if app.has_quit or (not fits and key == :char('q')) { ui.quit() }
+      true
+    })
+
+    if not fits {
+      return ui.text("Enlarge the window to {paint.columns} by {paint.rows}, or press q to quit.")
+    }
+
+    ui.canvas((edit frame) => {
+      page = table_top(app, gap: if rows >= paint.rows + 4 { 1 } else { 0 })
+      frame.put_frame((columns - page.columns) / 2, (rows - page.rows) / 2, page)
+    })
+  })
+}
+
+// `gap` is the number of blank rows between the parts.
+fn table_top(app: App, gap: Size) -> Frame {
+  var page = Frame.new((paint.columns, paint.rows + 4 * gap))
+  game = app.game
+  page.put_frame(0, 0, board.scores(game))
+  page.put_frame(1, 1 + gap, board.rack(game))
+  for seat in 0..2 {
+    page.put_frame(2 + 40 * seat, 10 + 2 * gap, board.collection(game.wardrobes[seat], seat))
   }
 
-  if ui.is_pressed(:char('q'), help: "quit") { ui.quit() }
-  ui.key_help()
+  plan = if game.phase is :dressing { app.fitting } else { app.wardrobe().plan }
+  page.put_frame(2, 15 + 3 * gap, board.cast(app.wardrobe().play, plan, company_names[game.turn]))
+  page.put(1, page.rows - 2, app.message, paint.strong)
+  paint.key_help(edit page, page.rows - 1, keys(app))
+  page
+}
+
+fn keys(app: App) -> List<(Str, Str)> {
+  match app.game.phase {
+    :drafting => [("1 2 3", "take a garment"), ("q", "quit")]
+    :dressing => [("Enter", "end turn"), ("q", "quit")]
+    :won | :drawn => [("q", "quit")]
+  }
 }

@@ -1,0 +1,161 @@
+// Pictures of the things on the table: the rack, a company's garments and its cast.
+import extra/tui { Frame, Style }
+import ./games { Game }
+import ./garments { Color, Garment, Kind, Look, Period }
+import ./paint { accent, dyed, faint, plain, strong }
+import ./plays { Play, Role, calls_for, cast_size }
+import ./racks { Place, Seat, hook_count, opposite, place_facing, section_count }
+import ./wardrobes { Plan, Wardrobe, finished_roles, is_finished }
+
+pub const company_names: [Str; 2] = ["Larks", "Owls"]
+
+// Each company's play, and how much of its cast is dressed.
+pub fn scores(game: Game) -> Frame {
+  var frame = Frame.new((paint.columns, 1))
+  for seat in 0..2 {
+    wardrobe = game.wardrobes[seat]
+    dressed = finished_roles(wardrobe.plan).size
+    lights = "●".repeat(dressed) + "○".repeat(cast_size - dressed)
+    style = if seat == game.turn { accent } else { plain }
+    frame.put(
+      2 + 40 * seat,
+      0,
+      "{company_names[seat]} {lights} {wardrobe.play.script.title}",
+      style,
+    )
+  }
+
+  frame
+}
+
+// Where each place's first hook is drawn, and the row of the rail that's next to it.
+table spot(place: Place) -> (Int, Int, Int) {
+  0 => (30, 5, 8)
+  1 => (56, 5, 8)
+  2 => (56, 1, 0)
+  3 => (30, 1, 0)
+  4 => (4, 1, 0)
+  5 => (4, 5, 8)
+}
+
+pub fn rack(game: Game) -> Frame {
+  var frame = paint.box(paint.columns - 2, 9, faint)
+  frame.put(0, 4, "▼", plain)
+  frame.put(frame.columns - 1, 4, "▲", plain)
+  paint.centered(edit frame, 4, "·  ·  ·  {game.rack.trunk_size()} in the trunk  ·  ·  ·", faint)
+
+  for place in 0..section_count {
+    (column, row, _) = spot(place)
+    is_offered = game.phase is :drafting and place == place_facing(game.turn)
+    for hook in 0..hook_count {
+      garment = game.rack.garment_at(place, hook) else continue
+      if is_offered { frame.put(column - 2, row + hook, "{hook + 1}", accent) }
+      style = Style { ..dyed(garment.look.color), bold: is_offered }
+      frame.put(column, row + hook, garment.name(), style)
+    }
+  }
+
+  for seat in 0..2 {
+    (column, _, rail) = spot(place_facing(seat))
+    style = if seat == game.turn { accent } else { plain }
+    frame.put(column - 7, rail, "┤ facing the {company_names[seat]} ├", style)
+  }
+
+  if game.phase is :drafting { tag_sections(edit frame, game) }
+  frame
+}
+
+// Marks the section that each hook would send round to the other company.
+fn tag_sections(edit frame: Frame, game: Game) {
+  other = opposite(game.turn)
+  for hook in 0..hook_count {
+    var after = game.rack
+    if after.draft(game.turn, hook) is none or after.is_bare() { continue }
+    place = (place_facing(other) + game.rack.turned - after.turned).floor_mod(section_count)
+    (column, _, rail) = spot(place)
+    indent = if place == place_facing(game.turn) { 13 } else { 3 }
+
+    // When some sections are empty, two hooks can send the same one.
+    tag = " {hooks_sending(game, after.turned)} → {company_names[other]} "
+    frame.put(column + indent, rail, tag, plain)
+  }
+}
+
+fn hooks_sending(game: Game, turned: Place) -> Text {
+  var keys = ""
+  for hook in 0..hook_count {
+    var after = game.rack
+    if after.draft(game.turn, hook) is not none and after.turned == turned {
+      keys.add("{hook + 1}")
+    }
+  }
+
+  keys
+}
+
+table initial(kind: Kind) -> Str {
+  :hat   => "H"
+  :coat  => "C"
+  :shoes => "S"
+}
+
+// A grid of what a company owns, in which the garments of any row or any column match.
+pub fn collection(wardrobe: Wardrobe, seat: Seat) -> Frame {
+  var frame = Frame.new((38, 5))
+  frame.put(0, 0, company_names[seat], strong)
+  for across, period in Period.all { frame.put(8 + 7 * across, 0, period.title, plain) }
+  for down, color in Color.all {
+    frame.put(1, 1 + down, color.name, dyed(color))
+    for across, period in Period.all {
+      for offset, kind in Kind.all {
+        is_owned = wardrobe.garments.has(Garment { kind, look: Look { color, period } })
+        style = if is_owned { Style { ..dyed(color), bold: true } } else { faint }
+        frame.put(
+          8 + 7 * across + offset,
+          1 + down,
+          if is_owned { initial(kind) } else { "·" },
+          style,
+        )
+      }
+    }
+  }
+
+  frame
+}
+
+fn kind_column(kind: Kind) -> Int { 22 + 15 * Int(kind) }
+
+const status_column = 66
+
+// The scene chart, with each role's costume beside it.
+pub fn cast(play: Play, plan: Plan, heading: Str) -> Frame {
+  var frame = Frame.new((76, 1 + cast_size))
+  frame.put(0, 0, heading, strong)
+  frame.put(9, 0, "1 2 3 4 5", plain)
+  for kind in Kind.all { frame.put(kind_column(kind), 0, kind.name, plain) }
+
+  for role in plays.roles {
+    row = 1 + role
+    frame.put(1, row, play.name(role), plain)
+    for number, scene in play.chart {
+      (mark, style) = if scene.has(role) { ("●", plain) } else { ("·", faint) }
+      frame.put(9 + 2 * number, row, mark, style)
+    }
+
+    for kind in Kind.all {
+      (text, style) = piece(plan, role, kind)
+      frame.put(kind_column(kind), row, text, style)
+    }
+
+    if is_finished(plan, role) and plan[role].theme() is some(theme) {
+      frame.put(status_column, row, "✓ {theme.name()}", strong)
+    }
+  }
+
+  frame
+}
+
+fn piece(plan: Plan, role: Role, kind: Kind) -> (Text, Style) {
+  if plan[role].look(kind) is some(look) { return (look.name(), dyed(look.color)) }
+  (if calls_for(role, kind) { "____________" } else { "" }, faint)
+}

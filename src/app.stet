@@ -3,13 +3,23 @@ import random
 import extra/tui { Key }
 import ./board { company_names }
 import ./games { Game }
+import ./garments { Garment, Kind }
+import ./plays { Role, calls_for, cast_size }
 import ./racks { Hook }
-import ./wardrobes { Plan, Wardrobe, empty_plan }
+import ./wardrobes { Fault, Plan, Wardrobe, empty_plan }
+
+// A dialog takes every key while it's open.
+pub type Dialog = closed | picker(selected: Size)
 
 pub data App {
   game: Game,
   // The plan that's being worked on. It's laid down when the turn ends.
   fitting: Plan = empty_plan,
+  role: Role = 0,
+  kind: Kind = :hat,
+  // Whether the screen shows the other company's cast.
+  is_peeking: Bool = false,
+  dialog: Dialog = :closed,
   message: Text = "",
   has_quit: Bool = false,
 }
@@ -24,27 +34,118 @@ pub fn App.wardrobe(self) -> read Wardrobe { @game.wardrobes[@game.turn] }
 fn App.company(self) -> Str { company_names[@game.turn] }
 
 pub fn App.press(edit self, key: Key) {
+  match @dialog {
+    :closed => @press_at_table(key)
+    :picker(selected) => @press_in_picker(key, selected)
+  }
+}
+
+fn App.press_at_table(edit self, key: Key) {
+  was_peeking = replace(edit @is_peeking, false)
   match (@game.phase, key) {
     (_, :char('q')) => @has_quit = true
+    (_, :tab) => @is_peeking = not was_peeking
     (:drafting, :char('1')) => @draft(0)
     (:drafting, :char('2')) => @draft(1)
     (:drafting, :char('3')) => @draft(2)
+    (:dressing, :up) => @role = (@role - 1).floor_mod(cast_size)
+    (:dressing, :down) => @role = (@role + 1) % cast_size
+    (:dressing, :left) => @kind = Kind.all[(Int(@kind) - 1).floor_mod(Kind.all.size)]
+    (:dressing, :right) => @kind = Kind.all[(Int(@kind) + 1) % Kind.all.size]
+    (:dressing, :char(' ')) => @open_picker()
+    (:dressing, :char('x') | :backspace | :delete) => @take_off()
+    (:dressing, :char('u')) => @undo()
     (:dressing, :enter) => @end_turn()
     else => {}
   }
 }
 
 fn App.draft(edit self, hook: Hook) {
-  garment = @game.draft(hook) else {
-    @message = "Hook {hook + 1} is empty."
-    return
+  garment = @game.draft(hook) else return @say("Hook {hook + 1} is empty.")
+  @fitting = @wardrobe().plan
+  @kind = garment.kind
+  @role = plays.roles.first_where(role => @is_gap(role, garment.kind)) else 0
+  @say("The {@company()} take the {garment.name()}.")
+}
+
+fn App.say(edit self, take message: Text) { @message = message }
+
+fn App.is_gap(self, role: Role, kind: Kind) -> Bool {
+  calls_for(role, kind) and @fitting[role].look(kind) is none
+}
+
+// The garments that could go where the cursor is.
+pub fn App.choices(self) -> List<Garment> {
+  garments.deck().filter(garment => garment.kind == @kind and @wardrobe().garments.has(garment))
+}
+
+fn App.open_picker(edit self) {
+  if not calls_for(@role, @kind) {
+    return @say("The {@wardrobe().play.name(@role)} wears no {@kind.name}.")
   }
 
+  choices = @choices()
+  if choices.is_empty() { return @say("The {@company()} have no {@kind.name} yet.") }
+  @dialog = :picker(choices.find_where(garment => @fitting[@role].has(garment)) else 0)
+}
+
+fn App.press_in_picker(edit self, key: Key, selected: Size) {
+  choices = @choices()
+  match key {
+    :up => @dialog = :picker((selected - 1).floor_mod(choices.size))
+    :down => @dialog = :picker((selected + 1) % choices.size)
+    :enter | :char(' ') => @put_on(choices[selected])
+    :escape | :char('q') => @dialog = :closed
+    :char(digit) => {
+      if digit.to_digit(10) is some(number) and choices.get(number - 1) is some(garment) {
+        @put_on(garment)
+      }
+    }
+    else => {}
+  }
+}
+
+fn App.put_on(edit self, garment: Garment) {
+  play = @wardrobe().play
+  losers = wardrobes.competitors(play, @fitting, @role, garment)
+  wardrobes.put_on(play, edit @fitting, @role, garment)
+  @dialog = :closed
+  @say(
+    if losers.is_empty() {
+      "The {play.name(@role)} puts on the {garment.name()}."
+    } else {
+      "That takes the {@kind.name} from {play.list(losers)}."
+    }
+  )
+
+  if Kind.all.first_where(kind => @is_gap(@role, kind)) is some(next) { @kind = next }
+}
+
+fn App.take_off(edit self) {
+  garment = @fitting[@role].garment(@kind) else return
+  @fitting[@role].set(@kind, none)
+  @say("The {@wardrobe().play.name(@role)} takes off the {garment.name()}.")
+}
+
+fn App.undo(edit self) {
   @fitting = @wardrobe().plan
-  @message = "The {@company()} take the {garment.name()}."
+  @say("The costumes are back as they were at the start of the turn.")
 }
 
 fn App.end_turn(edit self) {
-  @game.lay_down(@fitting) catch _ { panic("the plan hasn't changed") }
-  @message = "It's the {@company()}' turn."
+  @game.lay_down(@fitting) catch fault { return @say(explain(@wardrobe().play, fault)) }
+  @say("It's the {@company()}' turn.")
+}
+
+fn explain(play: plays.Play, fault: Fault) -> Text {
+  match fault {
+    :undressed(role) =>
+      "The {play.name(role)}'s costume was finished. Finish it again, or press u to undo."
+    :mismatched(role) =>
+      "The {play.name(role)}'s costume has to be all one color, or all one period."
+    :clash(one, other, garment) =>
+      "The {garment.name()} can't be on both {play.list([one, other])}."
+    :not_owned(garment) => "The {garment.name()} isn't in this company's wardrobe."
+    :not_called_for(role, garment) => "The {play.name(role)} wears no {garment.kind.name}."
+  }
 }

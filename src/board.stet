@@ -123,15 +123,16 @@ pub fn collection(wardrobe: Wardrobe, seat: Seat) -> Frame {
   frame
 }
 
-fn kind_column(kind: Kind) -> Int { 22 + 15 * Int(kind) }
+fn kind_column(kind: Kind) -> Int { 25 + 14 * Int(kind) }
 
-const status_column = 66
+const status_column = 67
 
-// The scene chart, with each role's costume beside it.
-pub fn cast(play: Play, plan: Plan, heading: Str) -> Frame {
+// The scene chart, with each role's costume in this plan beside it.
+pub fn cast(wardrobe: Wardrobe, plan: Plan, heading: Str) -> Frame {
+  play = wardrobe.play
   var frame = Frame.new((76, 1 + cast_size))
   frame.put(0, 0, heading, strong)
-  frame.put(9, 0, "1 2 3 4 5", plain)
+  frame.put(7, 0, "scene 1 2 3 4 5", plain)
   for kind in Kind.all { frame.put(kind_column(kind), 0, kind.name, plain) }
 
   for role in plays.roles {
@@ -139,7 +140,7 @@ pub fn cast(play: Play, plan: Plan, heading: Str) -> Frame {
     frame.put(1, row, play.name(role), plain)
     for number, scene in play.chart {
       (mark, style) = if scene.has(role) { ("●", plain) } else { ("·", faint) }
-      frame.put(9 + 2 * number, row, mark, style)
+      frame.put(13 + 2 * number, row, mark, style)
     }
 
     for kind in Kind.all {
@@ -147,12 +148,31 @@ pub fn cast(play: Play, plan: Plan, heading: Str) -> Frame {
       frame.put(kind_column(kind), row, text, style)
     }
 
-    if is_finished(plan, role) and plan[role].theme() is some(theme) {
+    if not plan[role].matches() {
+      frame.put(status_column, row, "mismatch", paint.warning)
+    } else if is_finished(plan, role) and plan[role].theme() is some(theme) {
       frame.put(status_column, row, "✓ {theme.name()}", strong)
+    } else if is_finished(wardrobe.plan, role) {
+      frame.put(status_column, row, "undone", paint.warning)
     }
   }
 
   frame
+}
+
+// Adds the cursor to a picture of the cast, and lights up the scenes that its role is in.
+pub fn point_at(edit frame: Frame, play: Play, plan: Plan, role: Role, kind: Kind) {
+  frame.put(0, 1 + role, "›{play.name(role)}", accent)
+  for number, scene in play.chart {
+    if not scene.has(role) { continue }
+    for other in scene { frame.put(13 + 2 * number, 1 + other, "●", accent) }
+  }
+
+  (text, style) = piece(plan, role, kind)
+  frame.put(kind_column(kind), 1 + role, text.pad_end(12), Style {
+    color: style.color,
+    reverse: true,
+  })
 }
 
 fn piece(plan: Plan, role: Role, kind: Kind) -> (Text, Style) {

@@ -61,3 +61,17 @@ pub fn Play.scene_with(self, one: Role, other: Role) -> Int? {
 pub fn Play.meets(self, one: Role, other: Role) -> Bool {
   one != other and @scene_with(one, other) is not none
 }
+
+// Returns a list such as "the Queen, the Ghost and the Page".
+pub fn Play.list(self, who: [Role]) -> Text {
+  var text = ""
+  for at, role in who {
+    if at > 0 {
+      text.add(if at == who.size - 1 { " and " } else { ", " })
+    }
+
+    text.add("the {@name(role)}")
+  }
+
+  text
+}

@@ -1,4 +1,5 @@
 // Short ways for tests to write garments, costumes and wardrobes.
+import ./games { Game }
 import ./garments { Costume, Garment }
 import ./plays { Play }
 import ./wardrobes { Wardrobe }
@@ -30,4 +31,30 @@ pub fn wardrobe_of(owned: [Garment], play: Play = crown) -> Wardrobe {
   var wardrobe = Wardrobe.new(play)
   for garment in owned { wardrobe.add(garment) }
   wardrobe
+}
+
+// Plays until seat 0 has drafted just these garments and is to draft again, facing `offered`.
+pub fn game_owning(owned: [Garment], offered: [Garment] = []) -> Game {
+  // A rehearsal shows which places in the stock those garments have to be put in.
+  deck = garments.deck()
+  rehearsal = after_rounds(deck, owned.size)
+  drafted =
+    rehearsal.wardrobes[0].garments + [0, 1, 2].filter_map(hook => rehearsal.rack.offer(0, hook))
+  var stock = copy deck
+  for at, garment in owned.list() + offered.list() {
+    from = stock.find(garment) else panic("it's in the deck")
+    stock.swap(from, deck.find(drafted[at]) else panic("it's in the deck"))
+  }
+
+  after_rounds(stock, owned.size)
+}
+
+fn after_rounds(stock: [Garment], rounds: Int) -> Game {
+  var game = Game.new([crown, crown], stock, 0)
+  for _ in 0..2 * rounds {
+    _ = game.draft(0)
+    game.lay_down(wardrobes.empty_plan) catch _ { panic("an empty plan always stands") }
+  }
+
+  game
 }

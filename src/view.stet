@@ -3,7 +3,9 @@ import extra/term_ui as ui
 import extra/tui { Frame }
 import ./app { App }
 import ./board { company_names }
+import ./dialogs
 import ./paint
+import ./racks { opposite }
 
 pub fn show(edit app: App) {
   ui.with_size((columns, rows) => {
@@ -38,17 +40,46 @@ fn table_top(app: App, gap: Size) -> Frame {
     page.put_frame(2 + 40 * seat, 10 + 2 * gap, board.collection(game.wardrobes[seat], seat))
   }
 
-  plan = if game.phase is :dressing { app.fitting } else { app.wardrobe().plan }
-  page.put_frame(2, 15 + 3 * gap, board.cast(app.wardrobe().play, plan, company_names[game.turn]))
+  page.put_frame(2, 15 + 3 * gap, cast(app))
+
+  // Dialogs cover the rack and the grids, and leave the cast in sight.
+  area = (paint.columns, 14 + 2 * gap)
+  match app.dialog {
+    :closed => {}
+    :picker(selected) => page.put_frame(0, 1, dialogs.picker(app, selected, area))
+  }
+
   page.put(1, page.rows - 2, app.message, paint.strong)
   paint.key_help(edit page, page.rows - 1, keys(app))
   page
 }
 
+fn cast(app: App) -> Frame {
+  seat = if app.is_peeking { opposite(app.game.turn) } else { app.game.turn }
+  wardrobe = app.game.wardrobes[seat]
+  if app.game.phase is not :dressing or app.is_peeking {
+    return board.cast(wardrobe, wardrobe.plan, company_names[seat])
+  }
+
+  var frame = board.cast(wardrobe, app.fitting, company_names[seat])
+  board.point_at(edit frame, wardrobe.play, app.fitting, app.role, app.kind)
+  frame
+}
+
 fn keys(app: App) -> List<(Str, Str)> {
+  if app.dialog is :picker(_) {
+    return [("↑↓", "choose"), ("Space 1-9", "put on"), ("Esc", "back")]
+  }
+
   match app.game.phase {
-    :drafting => [("1 2 3", "take a garment"), ("q", "quit")]
-    :dressing => [("Enter", "end turn"), ("q", "quit")]
+    :drafting => [("1 2 3", "take a garment"), ("Tab", "other cast"), ("q", "quit")]
+    :dressing => [
+      ("←↑↓→", "move"),
+      ("Space", "put on"),
+      ("x", "take off"),
+      ("u", "undo"),
+      ("Enter", "end turn"),
+    ]
     :won | :drawn => [("q", "quit")]
   }
 }

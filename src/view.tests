@@ -1,5 +1,19 @@
 // A Session runs the view with no terminal.
 
+import ./samples { cards, costume_of, crown, fool, ghost, herald, queen }
+import ./wardrobes { empty_plan }
+import ./garments
+
+const up = "\x1b[A"
+const down = "\x1b[B"
+const right = "\x1b[C"
+const escape = "\x1b"
+
+// The Larks own these garments, have dressed nobody and are about to draft from `offered`.
+fn app_owning(owned: Str, offered: Str) -> App {
+  App { ..App.new(1), game: samples.game_owning(cards(owned), cards(offered)) }
+}
+
 fn render(edit session: ui.Session, edit app: App) -> Text {
   session.render((edit provider) => with ui.View = edit provider { show(edit app) }).text()
 }
@@ -38,4 +52,59 @@ test "a window that's too small says so, and takes no moves" {
 test "a screen of any size can be drawn" (columns: u8, rows: u8) {
   var app = App.new(1)
   _ = type_keys(edit app, "", (Int(columns), Int(rows)))
+}
+
+// The Larks have taken the shoes, and the Queen is in red from head to foot.
+fn with_queen_fitted() -> App {
+  var app = app_owning("red Tudor hat, blue Greek hat, red Deco coat", "red Greek shoes")
+  _ = type_keys(edit app, "1 1 1 1")
+  app
+}
+
+test "a costume is put on piece by piece, and laid down when the turn ends" {
+  var app = with_queen_fitted()
+  expect type_keys(edit app, "").contains("red Tudor     red Deco      red Greek     ✓ red")
+  expect app.game.wardrobes[0].plan == empty_plan
+
+  expect type_keys(edit app, "\r").contains("Larks ●○○○○○")
+  expect type_keys(edit app, "\t").contains("✓ red")
+}
+
+test "the picker says who would share a garment, and who would lose it" {
+  var app = with_queen_fitted()
+  expect type_keys(edit app, "{down}{down}{down} ").contains("shared with Queen")
+  _ = type_keys(edit app, escape)
+  expect type_keys(edit app, "{up} ").contains("taken from Queen")
+  expect type_keys(edit app, " ").contains("That takes the coat from the Queen.")
+  expect app.fitting[queen].coat is none and app.fitting[ghost] == costume_of("red Deco coat")
+}
+
+test "a turn can't end with a mismatched costume" {
+  var app = with_queen_fitted()
+  screen = type_keys(edit app, "{right}{right} {down}\r\r")
+  expect screen.contains("mismatch") and screen.contains("The Queen's costume has to be all one")
+  expect app.game.phase is :dressing
+}
+
+test "a turn can't end with a finished costume undone, and u puts it back" {
+  var app = with_queen_fitted()
+  _ = type_keys(edit app, "\r1\r1")
+  (app.role, app.kind) = (queen, :hat)
+  screen = type_keys(edit app, "x\r")
+  expect screen.contains("undone") and screen.contains("The Queen's costume was finished.")
+
+  _ = type_keys(edit app, "u\r")
+  expect app.game.turn == 1 and app.game.wardrobes[0].plan[queen].hat is not none
+}
+
+test "the picker doesn't open if there's nothing to pick" {
+  var app = app_owning("red Tudor hat", "red Greek shoes")
+  expect type_keys(edit app, "1{down}{down}{down} ").contains("The Herald wears no shoes.")
+  expect type_keys(edit app, "{right}{right} ").contains("The Larks have no coat yet.")
+}
+
+test "the picker scrolls to the last of sixteen hats" {
+  hats = garments.deck()[..16].list()
+  var app = App { ..App.new(1), game: samples.game_owning(hats[..15], hats[15..]) }
+  expect type_keys(edit app, "1 {up}").contains("blue Deco hat")
 }

@@ -125,3 +125,20 @@ pub fn Wardrobe.rearrange(edit self, plan: Plan) {
   if @fault(plan) is some(fault) { fail fault }
   @plan = plan
 }
+
+// Returns the roles that wear this garment and are on stage with `role` at some point.
+pub fn competitors(play: Play, plan: Plan, role: Role, garment: Garment) -> List<Role> {
+  plays.roles.filter(other => play.meets(role, other) and plan[other].has(garment))
+}
+
+// Puts the garment on this role, and takes it off anyone who would be wearing it in the same scene.
+pub fn put_on(play: Play, edit plan: Plan, role: Role, garment: Garment) {
+  claim plan[role].has(garment)
+  claim if has_no_clash(play, old plan) { has_no_clash(play, plan) }
+
+  for other in 0..cast_size {
+    if play.meets(role, other) and plan[other].has(garment) { plan[other].set(garment.kind, none) }
+  }
+
+  plan[role].set(garment.kind, garment.look)
+}

@@ -51,3 +51,13 @@ test "an unfinished costume can be taken apart" {
   wardrobe.rearrange(plan_of([(queen, "red Tudor hat, red Deco coat")]))
   wardrobe.rearrange(empty_plan)
 }
+
+test "putting a garment on takes it only from those who share a scene" {
+  var plan = plan_of([(usurper, reds), (ghost, reds)])
+  put_on(samples.crown, edit plan, page, card("red Deco coat"))
+  expect plan[page] == costume_of("red Deco coat") and plan[usurper].coat is none
+
+  plan = plan_of([(queen, reds)])
+  put_on(samples.crown, edit plan, page, card("red Deco coat"))
+  expect plan == plan_of([(queen, reds), (page, "red Deco coat")])
+}

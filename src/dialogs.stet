@@ -1,0 +1,48 @@
+// The boxes that open over the table. Each fills an area of the given columns and rows.
+import extra/tui { Frame, Style }
+import ./app { App }
+import ./garments { Garment }
+import ./paint { accent, dyed, faint }
+import ./plays { Play, Role }
+import ./wardrobes
+
+fn titled(title: Str, area: (Int, Int)) -> Frame {
+  var frame = paint.box(area.0, area.1, accent)
+  frame.put(2, 0, " {title} ", accent)
+  frame
+}
+
+pub fn picker(app: App, selected: Size, area: (Int, Int)) -> Frame {
+  var frame = titled("Which {app.kind.name} for the {app.wardrobe().play.name(app.role)}?", area)
+  choices = app.choices()
+  room = frame.rows - 2
+  first = max(selected + 1 - room, 0)
+  for at in first..min(first + room, choices.size) {
+    garment = choices[at]
+    row = 1 + at - first
+    if at < 9 { frame.put(2, row, "{at + 1}", accent) }
+    frame.put(4, row, garment.name(), Style { ..dyed(garment.look.color), reverse: at == selected })
+
+    var costume = app.fitting[app.role]
+    costume.set(garment.kind, garment.look)
+    if not costume.matches() { frame.put(24, row, "mismatch", paint.warning) }
+
+    (note, style) = wearers(app, garment)
+    frame.put(34, row, note, style)
+  }
+
+  if first + room < choices.size { frame.put(2, frame.rows - 1, " ↓ more ", accent) }
+  frame
+}
+
+// Says what putting this garment on would mean for those who wear it now.
+fn wearers(app: App, garment: Garment) -> (Text, Style) {
+  play = app.wardrobe().play
+  losers = wardrobes.competitors(play, app.fitting, app.role, garment)
+  if not losers.is_empty() { return ("taken from {names(play, losers)}", paint.warning) }
+
+  sharers = plays.roles.filter(role => role != app.role and app.fitting[role].has(garment))
+  (if sharers.is_empty() { "" } else { "shared with {names(play, sharers)}" }, faint)
+}
+
+fn names(play: Play, who: [Role]) -> Text { who.map(role => "{play.name(role)}").join(", ") }

@@ -1,0 +1,116 @@
+import random
+import ./plays { Play }
+import ./samples { card, cards, costume_of, fool, herald, page, queen, usurper, wardrobe_of }
+
+test "one set of three dresses every role that can share it" {
+  expect most_dressed(wardrobe_of(cards("red Tudor hat, red Deco coat, red Greek shoes"))) == 2
+  expect most_dressed(wardrobe_of(cards("red Tudor hat, blue Deco coat"))) == 0
+}
+
+test "a finished costume is changed to free a garment for someone else" {
+  // In this chart, the Herald meets the Fool.
+  play = Play { ..samples.crown, chart: plays.charts[2] }
+  owned = cards("red Tudor hat, red Deco coat, red Greek hat, blue Tudor shoes")
+  var wardrobe = wardrobe_of(owned, play), plan = wardrobes.empty_plan
+  plan[herald] = costume_of("red Tudor hat, red Deco coat")
+  wardrobe.rearrange(plan)
+
+  fullest = fullest_plan(wardrobe)
+  expect fullest[herald] == costume_of("red Greek hat, red Deco coat")
+  expect fullest[fool] == costume_of("red Tudor hat, blue Tudor shoes")
+}
+
+test "an unfinished costume keeps the pieces that nobody needs" {
+  var wardrobe = wardrobe_of(cards("red Tudor hat, red Deco coat, blue Tudor shoes"))
+  var plan = wardrobes.empty_plan
+  plan[queen] = costume_of("red Deco coat")
+  plan[usurper] = costume_of("red Tudor hat")
+  wardrobe.rearrange(plan)
+
+  fullest = fullest_plan(wardrobe)
+  expect finished_roles(fullest) == [herald, fool]
+  expect fullest[queen] == plan[queen] and fullest[usurper] == Costume {}
+}
+
+test "every chart can be dressed with nine garments, but not with two of any kind" {
+  play = Play { ..samples.crown, chart: plays.charts[each(0..plays.charts.size)] }
+  nine = garments.deck().filter(card => card.look.period is :greek and card.look.color is not :blue)
+  expect most_dressed(wardrobe_of(nine, play)) == cast_size
+
+  scarce = each(Kind.all)
+  hoard = garments.deck().filter(card => {
+    card.kind != scarce or card.look.period is :greek and card.look.color is :red | :gold
+  })
+
+  expect most_dressed(wardrobe_of(hoard, play)) < cast_size
+}
+
+// The slow model. It tries every outfit for every role, straight from the rules, and returns the
+// most roles that can be dressed. A role in `fixed` has to wear just that.
+fn most_by_trying(
+  wardrobe: Wardrobe,
+  fixed: [List<Garment>?],
+  edit worn: List<List<Garment>>,
+) -> Int? {
+  role = worn.size
+  if role == cast_size { return worn.count(outfit => not outfit.is_empty()) }
+
+  var options: List<List<Garment>> = [[]]
+  for kind in Kind.all {
+    if not calls_for(role, kind) { continue }
+    pieces = wardrobe.garments.filter(piece => piece.kind == kind)
+    options = options.flat_map(outfit => pieces.map(piece => outfit + [piece]))
+  }
+
+  options.retain(
+    outfit => outfit.all(piece => piece.look.color == outfit[0].look.color)
+      or outfit.all(piece => piece.look.period == outfit[0].look.period)
+  )
+  if not is_finished(wardrobe.plan, role) { options.push([]) }
+  if fixed[role] is some(outfit) { options = [outfit] }
+
+  var most: Int? = none
+  for outfit in options {
+    clashes = wardrobe.play.chart.any(
+      scene => scene.has(role)
+        and scene.any(other => other < role and worn[other].any(piece => outfit.has(piece)))
+    )
+    if clashes { continue }
+    worn.push(outfit)
+    if most_by_trying(wardrobe, fixed, edit worn) is some(count) { most = max(most else 0, count) }
+    worn.pop()
+  }
+
+  most
+}
+
+type ChartNumber = Int where 0 <= it < 4
+
+test "the search agrees with trying everything, as a wardrobe grows" (
+  seed: Int,
+  number: ChartNumber,
+) {
+  var rng = random.new(seed), worn = List<List<Garment>>()
+  var wardrobe = Wardrobe.new(Play { ..samples.crown, chart: plays.charts[number] })
+  for garment in rng.sample(garments.deck(), 11) {
+    wardrobe.add(garment)
+    plan = fullest_plan(wardrobe)
+    dressed = finished_roles(plan).size
+    expect wardrobe.fault(plan) is none
+    expect most_by_trying(wardrobe, List.filled(cast_size, none), edit worn) == dressed
+
+    finished = finished_roles(wardrobe.plan)
+    fixed = plays.roles.map(role => if finished.has(role) {
+      some(Kind.all.filter_map(kind => wardrobe.plan[role].garment(kind)))
+    } else {
+      none
+    })
+
+    if most_by_trying(wardrobe, fixed, edit worn) == dressed {
+      expect finished.all(role => plan[role] == wardrobe.plan[role])
+    }
+
+    // A player doesn't always lay down all that they could.
+    if rng.chance(0.6) { wardrobe.rearrange(plan) }
+  }
+}

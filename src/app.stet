@@ -4,12 +4,13 @@ import extra/tui { Key }
 import ./board { company_names }
 import ./games { Game }
 import ./garments { Garment, Kind }
+import ./hints { Hint }
 import ./plays { Role, calls_for, cast_size }
 import ./racks { Hook }
-import ./wardrobes { Fault, Plan, Wardrobe, empty_plan }
+import ./wardrobes { Fault, Plan, Wardrobe, empty_plan, finished_roles }
 
 // A dialog takes every key while it's open.
-pub type Dialog = closed | picker(selected: Size)
+pub type Dialog = closed | picker(selected: Size) | hint(Hint)
 
 pub data App {
   game: Game,
@@ -31,12 +32,18 @@ pub fn App.new(seed: Int) -> App {
 
 pub fn App.wardrobe(self) -> read Wardrobe { @game.wardrobes[@game.turn] }
 
+// The costumes that the screen shows for the company whose turn it is.
+pub fn App.shown_plan(self) -> Plan {
+  if @game.phase is :dressing { @fitting } else { @wardrobe().plan }
+}
+
 fn App.company(self) -> Str { company_names[@game.turn] }
 
 pub fn App.press(edit self, key: Key) {
   match @dialog {
     :closed => @press_at_table(key)
     :picker(selected) => @press_in_picker(key, selected)
+    :hint(hint) => @press_in_hint(key, hint)
   }
 }
 
@@ -45,6 +52,7 @@ fn App.press_at_table(edit self, key: Key) {
   match (@game.phase, key) {
     (_, :char('q')) => @has_quit = true
     (_, :tab) => @is_peeking = not was_peeking
+    (:drafting | :dressing, :char('h')) => @open_hint()
     (:drafting, :char('1')) => @draft(0)
     (:drafting, :char('2')) => @draft(1)
     (:drafting, :char('3')) => @draft(2)
@@ -130,6 +138,45 @@ fn App.take_off(edit self) {
 fn App.undo(edit self) {
   @fitting = @wardrobe().plan
   @say("The costumes are back as they were at the start of the turn.")
+}
+
+fn App.open_hint(edit self) {
+  hint = hints.find(@game) else return @say(
+    if @game.phase is :drafting {
+      "None of these garments completes another costume yet."
+    } else {
+      "No rearrangement completes another costume yet."
+    }
+  )
+
+  shown = @shown_plan()
+  if @wardrobe().fault(shown) is none
+      and finished_roles(shown).size == finished_roles(hint.plan).size {
+    return @say("You've dressed as many as you can on this turn.")
+  }
+
+  @dialog = :hint(hint)
+  @say("")
+}
+
+fn App.press_in_hint(edit self, key: Key, hint: Hint) {
+  match key {
+    :enter | :char(' ') if @can_follow(hint) => @follow(hint)
+    :enter | :escape | :char(' ' | 'h' | 'q') => @dialog = :closed
+    else => {}
+  }
+}
+
+// Before the draft, a hint that names no garment has to wait until one has been taken.
+pub fn App.can_follow(self, hint: Hint) -> Bool {
+  hint.pick is not none or @game.phase is :dressing
+}
+
+fn App.follow(edit self, hint: Hint) {
+  if hint.pick is some(pick) { @draft(pick.hook) }
+  @fitting = hint.plan
+  @dialog = :closed
+  @say("The cast is dressed as the hint showed. Press Enter to lay it down.")
 }
 
 fn App.end_turn(edit self) {

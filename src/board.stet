@@ -179,3 +179,18 @@ fn piece(plan: Plan, role: Role, kind: Kind) -> (Text, Style) {
   if plan[role].look(kind) is some(look) { return (look.name(), dyed(look.color)) }
   (if calls_for(role, kind) { "____________" } else { "" }, faint)
 }
+
+// Marks each piece in a picture of the cast that differs from what its role wore before.
+pub fn mark_changes(edit frame: Frame, before: Plan, after: Plan) {
+  for role in plays.roles {
+    for kind in Kind.all {
+      mark = match (before[role].look(kind), after[role].look(kind)) {
+        (none, some(_)) => "+"
+        (some(_), none) => "-"
+        (was, now) => if was == now { " " } else { "*" }
+      }
+
+      frame.put(kind_column(kind) - 1, 1 + role, mark, accent)
+    }
+  }
+}

@@ -1,7 +1,9 @@
 // The boxes that open over the table. Each fills an area of the given columns and rows.
 import extra/tui { Frame, Style }
 import ./app { App }
+import ./board
 import ./garments { Garment }
+import ./hints { Hint }
 import ./paint { accent, dyed, faint }
 import ./plays { Play, Role }
 import ./wardrobes
@@ -46,3 +48,29 @@ fn wearers(app: App, garment: Garment) -> (Text, Style) {
 }
 
 fn names(play: Play, who: [Role]) -> Text { who.map(role => "{play.name(role)}").join(", ") }
+
+// Shows what every role would wear, in the same columns as the present cast, which is below it.
+pub fn hint(app: App, hint: Hint, area: (Int, Int)) -> Frame {
+  var frame = titled("Hint", area)
+  wardrobe = app.wardrobe()
+  frame.put(
+    2,
+    1,
+    match hint.pick {
+      some(pick) => "The {pick.garment.name()} on hook {pick.hook + 1} completes a costume."
+      none if app.can_follow(hint) => "The garments that you own can complete a costume."
+      none => "Whichever garment you take, those that you own can complete a costume."
+    },
+    paint.strong,
+  )
+
+  newcomers = wardrobes.finished_roles(hint.plan)
+    .filter(role => not wardrobes.is_finished(wardrobe.plan, role))
+  frame.put(2, 2, "Newly dressed: {names(wardrobe.play, newcomers)}", paint.plain)
+
+  var cast = board.cast(wardrobe, hint.plan, "After")
+  board.mark_changes(edit cast, app.shown_plan(), hint.plan)
+  frame.put_frame(2, 4, cast)
+  frame.put(2, 12, "+ put on    * changed    - taken off    The cast as it is now is below.", faint)
+  frame
+}

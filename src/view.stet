@@ -47,6 +47,7 @@ fn table_top(app: App, gap: Size) -> Frame {
   match app.dialog {
     :closed => {}
     :picker(selected) => page.put_frame(0, 1, dialogs.picker(app, selected, area))
+    :hint(hint) => page.put_frame(0, 1, dialogs.hint(app, hint, area))
   }
 
   page.put(1, page.rows - 2, app.message, paint.strong)
@@ -67,19 +68,24 @@ fn cast(app: App) -> Frame {
 }
 
 fn keys(app: App) -> List<(Str, Str)> {
-  if app.dialog is :picker(_) {
-    return [("↑↓", "choose"), ("Space 1-9", "put on"), ("Esc", "back")]
-  }
-
-  match app.game.phase {
-    :drafting => [("1 2 3", "take a garment"), ("Tab", "other cast"), ("q", "quit")]
-    :dressing => [
+  match (app.dialog, app.game.phase) {
+    (:picker(_), _) => [("↑↓", "choose"), ("Space or 1-9", "put on"), ("Esc", "back")]
+    (:hint(hint), _) if app.can_follow(hint) => [("Enter", "do it"), ("Esc", "back")]
+    (:hint(_), _) => [("Esc", "back")]
+    (:closed, :drafting) => [
+      ("1 2 3", "take a garment"),
+      ("h", "hint"),
+      ("Tab", "other cast"),
+      ("q", "quit"),
+    ]
+    (:closed, :dressing) => [
       ("←↑↓→", "move"),
       ("Space", "put on"),
       ("x", "take off"),
       ("u", "undo"),
+      ("h", "hint"),
       ("Enter", "end turn"),
     ]
-    :won | :drawn => [("q", "quit")]
+    (:closed, :won | :drawn) => [("q", "quit")]
   }
 }

@@ -1,8 +1,10 @@
 // A Session runs the view with no terminal.
 
+import random
 import ./samples { cards, costume_of, crown, fool, ghost, herald, queen }
 import ./wardrobes { empty_plan }
 import ./garments
+import ./plays
 
 const up = "\x1b[A"
 const down = "\x1b[B"
@@ -107,4 +109,57 @@ test "the picker scrolls to the last of sixteen hats" {
   hats = garments.deck()[..16].list()
   var app = App { ..App.new(1), game: samples.game_owning(hats[..15], hats[15..]) }
   expect type_keys(edit app, "1 {up}").contains("blue Deco hat")
+}
+
+test "a hint is shown, and is followed only at Enter" {
+  var app = app_owning("red Tudor hat", "blue Deco coat, gold Tudor coat, red Deco hat")
+  screen = type_keys(edit app, "h")
+  expect screen.contains("The gold Tudor coat on hook 2 completes a costume.")
+  expect screen.contains("Newly dressed: Herald") and screen.contains("+red Tudor    +gold Tudor")
+
+  _ = type_keys(edit app, escape)
+  expect app.game.phase is :drafting
+  expect type_keys(edit app, "h\rh").contains("You've dressed as many as you can")
+  expect type_keys(edit app, "\r").contains("Larks ●○○○○○")
+}
+
+test "a hint that needs no garment from the rack leaves the choice to the player" {
+  var app =
+    app_owning("red Tudor hat, red Deco coat", "red Greek coat, gold Greek shoes, blue Greek hat")
+  expect type_keys(edit app, "h").contains("Whichever garment you take")
+  expect type_keys(edit app, "\r2h").contains("The garments that you own can complete")
+  expect type_keys(edit app, "\r\r").contains("Larks ●○○○○○")
+}
+
+// Reads a role's costume off the screen, from the first row that has its name and its scenes.
+fn costume_on(screen: Str, name: Str) -> garments.Costume {
+  row = screen.lines().first_where(line => line.starts_with("│  {name} ") and line.contains("●"))
+    else panic("the {name} isn't shown")
+  var costume = garments.Costume {}
+  for garment in garments.deck() {
+    cell =
+      row.char_list()[27 + 14 * Int(garment.kind)..].first_items(12).map(char => "{char}").join("")
+    if cell.trim() == garment.look.name() { costume.set(garment.kind, garment.look) }
+  }
+
+  costume
+}
+
+test "what a hint shows is exactly what following it lays down, for every role" (seed: Int) {
+  var app = App.new(seed), rng = random.new(seed)
+  while not app.game.is_over() {
+    seat = app.game.turn
+    screen = type_keys(edit app, "h")
+    if app.dialog is :closed {
+      _ = type_keys(edit app, "{1 + rng.below(3)}\r")
+      continue
+    }
+
+    _ = type_keys(edit app, "\r\r")
+    wardrobe = app.game.wardrobes[seat]
+    expect app.game.phase is not :dressing
+    expect plays.roles.all(
+      role => costume_on(screen, wardrobe.play.name(role)) == wardrobe.plan[role]
+    )
+  }
 }

@@ -137,6 +137,16 @@ pub fn put_on(play: Play, edit plan: Plan, role: Role, garment: Garment) {
   claim if has_no_clash(play, old plan) { has_no_clash(play, plan) }
 
   for other in 0..cast_size {
+    invariant every one in 0..cast_size {
+      every worn: Garment {
+        if plan[one].has(worn) { (old plan)[one].has(worn) }
+      }
+    }
+
+    invariant every one in 0..other {
+      if play.meets(role, one) { not plan[one].has(garment) }
+    }
+
     if play.meets(role, other) and plan[other].has(garment) { plan[other].set(garment.kind, none) }
   }
 

@@ -1,0 +1,46 @@
+import random
+import ./samples { card, cards, game_owning }
+
+test "a hint names the garment that completes a costume" {
+  game = game_owning(cards("red Tudor hat"), cards("blue Deco coat, gold Tudor coat, red Deco hat"))
+  hint = find(game) else panic("there's no hint")
+  expect hint.pick == Pick { hook: 1, garment: card("gold Tudor coat") }
+  expect finished_roles(hint.plan) == [samples.herald]
+}
+
+test "there's no hint if nothing completes a costume" {
+  offered = cards("blue Deco coat, gold Greek shoes, red Deco hat")
+  expect find(game_owning(cards("red Tudor hat"), offered)) is none
+}
+
+test "a garment gets no credit for a costume that could be made without it" {
+  offered = cards("red Greek coat, gold Greek shoes, blue Greek hat")
+  hint =
+    find(game_owning(cards("red Tudor hat, red Deco coat"), offered)) else panic("there's no hint")
+  expect hint.pick is none
+}
+
+test "the check rejects the wrong hook, an idle garment, a missing one and a plan that adds nothing" {
+  game = game_owning(cards("red Tudor hat"), cards("blue Deco coat, gold Tudor coat, red Deco hat"))
+  hint = find(game) else panic("there's no hint")
+  expect not is_true(game, Hint {
+    ..hint,
+    pick: Pick { hook: 0, garment: card("gold Tudor coat") },
+  })
+
+  expect not is_true(game, Hint { ..hint, pick: Pick { hook: 0, garment: card("blue Deco coat") } })
+  expect not is_true(game, Hint { ..hint, pick: none })
+  expect not is_true(game, Hint { pick: none, plan: wardrobes.empty_plan })
+}
+
+test "following every hint is legal, and leaves nobody who could still be dressed" (seed: Int) {
+  var rng = random.new(seed)
+  var game = Game.deal(edit rng, 0)
+  while not game.is_over() {
+    hint = find(game)
+    if game.draft(hint?.pick?.hook else rng.below(hook_count)) is none { continue }
+    plan = hint?.plan else game.wardrobes[game.turn].plan
+    expect dresser.most_dressed(game.wardrobes[game.turn]) == finished_roles(plan).size
+    game.lay_down(plan)
+  }
+}

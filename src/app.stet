@@ -7,13 +7,17 @@ import ./garments { Garment, Kind }
 import ./hints { Hint }
 import ./plays { Role, calls_for, cast_size }
 import ./racks { Hook }
+import ./rival { Skill }
 import ./wardrobes { Fault, Plan, Wardrobe, empty_plan, finished_roles }
+import ./dresser
 
 // A dialog takes every key while it's open.
 pub type Dialog = closed | picker(selected: Size) | hint(Hint)
 
 pub data App {
   game: Game,
+  // The computer plays the Owls. Without it, two people share the keyboard.
+  computer: Skill? = none,
   // The plan that's being worked on. It's laid down when the turn ends.
   fitting: Plan = empty_plan,
   role: Role = 0,
@@ -25,9 +29,13 @@ pub data App {
   has_quit: Bool = false,
 }
 
-pub fn App.new(seed: Int) -> App {
+pub fn App.new(seed: Int, computer: Skill? = none) -> App {
   var rng = random.new(seed)
-  App { game: Game.deal(edit rng, 0), message: "The Larks go first. Take a garment from the rack." }
+  App {
+    game: Game.deal(edit rng, 0),
+    computer,
+    message: "The Larks go first. Take a garment from the rack.",
+  }
 }
 
 pub fn App.wardrobe(self) -> read Wardrobe { @game.wardrobes[@game.turn] }
@@ -52,6 +60,8 @@ fn App.press_at_table(edit self, key: Key) {
   match (@game.phase, key) {
     (_, :char('q')) => @has_quit = true
     (_, :tab) => @is_peeking = not was_peeking
+    (_, :enter | :char(' ')) if @is_computers_turn() => @step_computer()
+    _ if @is_computers_turn() => {}
     (:drafting | :dressing, :char('h')) => @open_hint()
     (:drafting, :char('1')) => @draft(0)
     (:drafting, :char('2')) => @draft(1)
@@ -74,6 +84,22 @@ fn App.draft(edit self, hook: Hook) {
   @kind = garment.kind
   @role = plays.roles.first_where(role => @is_gap(role, garment.kind)) else 0
   @say("The {@company()} take the {garment.name()}.")
+}
+
+pub fn App.is_computers_turn(self) -> Bool {
+  @computer is not none and @game.turn == 1 and not @game.is_over()
+}
+
+// Plays half of the computer's turn, so that the player can watch each half.
+pub fn App.step_computer(edit self) {
+  require @is_computers_turn()
+
+  if @game.phase is :drafting and @computer is some(skill) {
+    @draft(rival.choose(@game, skill))
+    @fitting = dresser.fullest_plan(@wardrobe())
+  } else {
+    @end_turn()
+  }
 }
 
 fn App.say(edit self, take message: Text) { @message = message }
@@ -180,8 +206,17 @@ fn App.follow(edit self, hint: Hint) {
 }
 
 fn App.end_turn(edit self) {
+  taken = @wardrobe().garments.last() else panic("a turn begins with a draft")
+  gained = finished_roles(@fitting).size - finished_roles(@wardrobe().plan).size
+  dressed = if gained > 0 { " and dressed {gained} more" } else { "" }
+  summary = "The {@company()} took the {taken.name()}{dressed}."
+
   @game.lay_down(@fitting) catch fault { return @say(explain(@wardrobe().play, fault)) }
-  @say("It's the {@company()}' turn.")
+  @say(match @game.phase {
+    :won => "Curtain up! The {@company()} have dressed their whole cast."
+    :drawn => "The rack is bare, and neither play can open. It's a draw."
+    :drafting | :dressing => "{summary} {@company()} to play."
+  })
 }
 
 fn explain(play: plays.Play, fault: Fault) -> Text {

@@ -47,6 +47,7 @@ pub fn Rack.has_offer(self, seat: Seat) -> Bool {
   [0, 1, 2].any(hook => @offer(seat, hook) is not none)
 }
 
+pub fn Rack.shows(self, garment: Garment) -> Bool { @hooks.has(some(garment)) }
 pub fn Rack.trunk_size(self) -> Size { @trunk.size }
 pub fn Rack.is_bare(self) -> Bool { @hooks.all(hung => hung is none) }
 

@@ -7,6 +7,9 @@ import ./dialogs
 import ./paint
 import ./racks { opposite }
 
+// How long the player gets to look at each half of the computer's turn.
+const computer_pause = 900ms
+
 pub fn show(edit app: App) {
   ui.with_size((columns, rows) => {
     fits = columns >= paint.columns and rows >= paint.rows
@@ -21,6 +24,10 @@ pub fn show(edit app: App) {
 
     if not fits {
       return ui.text("Enlarge the window to {paint.columns} by {paint.rows}, or press q to quit.")
+    }
+
+    if app.is_computers_turn() and app.dialog is :closed {
+      if ui.after("computer {app.game.phase}", computer_pause) { app.step_computer() }
     }
 
     ui.canvas((edit frame) => {
@@ -63,7 +70,12 @@ fn cast(app: App) -> Frame {
   }
 
   var frame = board.cast(wardrobe, app.fitting, company_names[seat])
-  board.point_at(edit frame, wardrobe.play, app.fitting, app.role, app.kind)
+  if app.is_computers_turn() {
+    board.mark_changes(edit frame, wardrobe.plan, app.fitting)
+  } else {
+    board.point_at(edit frame, wardrobe.play, app.fitting, app.role, app.kind)
+  }
+
   frame
 }
 
@@ -72,6 +84,7 @@ fn keys(app: App) -> List<(Str, Str)> {
     (:picker(_), _) => [("↑↓", "choose"), ("Space or 1-9", "put on"), ("Esc", "back")]
     (:hint(hint), _) if app.can_follow(hint) => [("Enter", "do it"), ("Esc", "back")]
     (:hint(_), _) => [("Esc", "back")]
+    (:closed, _) if app.is_computers_turn() => [("Space", "hurry the Owls"), ("q", "quit")]
     (:closed, :drafting) => [
       ("1 2 3", "take a garment"),
       ("h", "hint"),

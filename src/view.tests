@@ -5,6 +5,7 @@ import ./samples { cards, costume_of, crown, fool, ghost, herald, queen }
 import ./wardrobes { empty_plan }
 import ./garments
 import ./plays
+import ./rival
 
 const up = "\x1b[A"
 const down = "\x1b[B"
@@ -162,4 +163,22 @@ test "what a hint shows is exactly what following it lays down, for every role" 
       role => costume_on(screen, wardrobe.play.name(role)) == wardrobe.plan[role]
     )
   }
+}
+
+test "the computer takes its turn by itself, and the player can't take it over" {
+  var app = App.new(1, :master), session = ui.Session.new((80, 24))
+  session.send_keys("1\r2h")
+  _ = render(edit session, edit app)
+  expect app.game.turn == 1 and app.game.phase is :drafting and app.dialog is :closed
+
+  session.advance(computer_pause)
+  expect render(edit session, edit app).contains("The Owls take the")
+  session.advance(computer_pause)
+  expect render(edit session, edit app).contains("Larks to play.")
+}
+
+test "the computer beats a player who dresses nobody" {
+  var app = App.new(1, each(rival.Skill.all))
+  expect type_keys(edit app, "123\r  ".repeat(24))
+    .contains("The Owls have dressed their whole cast.")
 }

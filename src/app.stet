@@ -6,13 +6,14 @@ import ./games { Game }
 import ./garments { Garment, Kind }
 import ./hints { Hint }
 import ./plays { Role, calls_for, cast_size }
+import ./printout
 import ./racks { Hook }
 import ./rival { Skill }
 import ./wardrobes { Fault, Plan, Wardrobe, empty_plan, finished_roles }
 import ./dresser
 
 // A dialog takes every key while it's open.
-pub type Dialog = closed | picker(selected: Size) | hint(Hint)
+pub type Dialog = closed | picker(selected: Size) | hint(Hint) | printout(first_line: Size)
 
 pub data App {
   game: Game,
@@ -26,6 +27,8 @@ pub data App {
   is_peeking: Bool = false,
   dialog: Dialog = :closed,
   message: Text = "",
+  // The plan of each game that has been won, to be printed when the program ends.
+  printouts: List<Text> = [],
   has_quit: Bool = false,
 }
 
@@ -52,6 +55,7 @@ pub fn App.press(edit self, key: Key) {
     :closed => @press_at_table(key)
     :picker(selected) => @press_in_picker(key, selected)
     :hint(hint) => @press_in_hint(key, hint)
+    :printout(first_line) => @press_in_printout(key, first_line)
   }
 }
 
@@ -63,6 +67,7 @@ fn App.press_at_table(edit self, key: Key) {
     (_, :enter | :char(' ')) if @is_computers_turn() => @step_computer()
     _ if @is_computers_turn() => {}
     (:drafting | :dressing, :char('h')) => @open_hint()
+    (:won, :char('p')) => @dialog = :printout(0)
     (:drafting, :char('1')) => @draft(0)
     (:drafting, :char('2')) => @draft(1)
     (:drafting, :char('3')) => @draft(2)
@@ -217,6 +222,31 @@ fn App.end_turn(edit self) {
     :drawn => "The rack is bare, and neither play can open. It's a draw."
     :drafting | :dressing => "{summary} {@company()} to play."
   })
+
+  if @game.phase is :won {
+    @printouts.push(printout.wardrobe_plan(@wardrobe(), @company()))
+    @dialog = :printout(0)
+  }
+}
+
+// How many lines of the wardrobe plan are on the screen at once.
+pub const printout_rows = 20
+
+pub fn App.printout_lines(self) -> List<Str> {
+  (@printouts.last() else panic("a plan is shown only after a win")).lines()
+}
+
+fn App.press_in_printout(edit self, key: Key, first_line: Size) {
+  last = max(@printout_lines().size - printout_rows, 0)
+  match key {
+    :up => @dialog = :printout(max(first_line - 1, 0))
+    :down => @dialog = :printout(min(first_line + 1, last))
+    :page_up | :home => @dialog = :printout(0)
+    :page_down | :end => @dialog = :printout(last)
+    :escape => @dialog = :closed
+    :char('q') => @has_quit = true
+    else => {}
+  }
 }
 
 fn explain(play: plays.Play, fault: Fault) -> Text {

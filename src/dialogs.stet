@@ -1,6 +1,6 @@
 // The boxes that open over the table. Each fills an area of the given columns and rows.
 import extra/tui { Frame, Style }
-import ./app { App }
+import ./app { App, printout_rows }
 import ./board
 import ./garments { Garment }
 import ./hints { Hint }
@@ -73,4 +73,29 @@ pub fn hint(app: App, hint: Hint, area: (Int, Int)) -> Frame {
   frame.put_frame(2, 4, cast)
   frame.put(2, 12, "+ put on    * changed    - taken off    The cast as it is now is below.", faint)
   frame
+}
+
+pub fn printout(app: App, first_line: Size, area: (Int, Int)) -> Frame {
+  var frame = titled("Curtain up!", area)
+  lines = app.printout_lines()[first_line..].list()
+  top = (frame.rows - printout_rows) / 2
+  for row, line in lines.first_items(printout_rows) {
+    frame.put(4, top + row, line, if first_line + row == 0 { paint.strong } else { paint.plain })
+    dye_looks(edit frame, 4, top + row, line)
+  }
+
+  if lines.size > printout_rows { frame.put(2, frame.rows - 1, " ↓ more ", accent) }
+  frame
+}
+
+// Colors each phrase such as "red Tudor" in a line of ASCII that's already drawn.
+fn dye_looks(edit frame: Frame, column: Int, row: Int, line: Str) {
+  for color in garments.Color.all {
+    for period in garments.Period.all {
+      name = garments.Look { color, period }.name()
+      for at in 0..line.size {
+        if line.bytes[at..].starts_with(name) { frame.put(column + at, row, name, dyed(color)) }
+      }
+    }
+  }
 }

@@ -39,6 +39,9 @@ fn main() -> u8 {
     return io.report(1, "wardrobe: can't use the terminal: {e}")
   }
 
+  // The screen has been put back, so these stay in the terminal.
+  for printout in app.printouts { Console.print("{printout}\n") }
+
   match ending {
     :quit => 0
     :interrupted => 130  // as a shell reports Ctrl-C

@@ -35,3 +35,13 @@ test "it says so if there's no terminal" {
   Terminal.attached = false
   expect main() == 1 and Log.lines.any(line => line.contains("can't use the terminal"))
 }
+
+test "the winner's plan is printed after the screen is put back, even at Ctrl-C" {
+  run_as_written()
+  Env.arguments = ["--seed", "1"]
+  Stdin.after(1s, "123\r  ".repeat(24))
+  Stdin.after(2s, each("q", "\x03"))
+  _ = main()
+  (_, printed) = Stdout.out.cut_bytes("\x1b[?1049l")
+  expect printed is some(text) and text.contains("WARDROBE PLAN") and text.contains("Quick changes")
+}

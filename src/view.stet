@@ -49,12 +49,14 @@ fn table_top(app: App, gap: Size) -> Frame {
 
   page.put_frame(2, 15 + 3 * gap, cast(app))
 
-  // Dialogs cover the rack and the grids, and leave the cast in sight.
+  // The dialogs that are about costumes leave the cast in sight.
   area = (paint.columns, 14 + 2 * gap)
+  whole = (paint.columns, page.rows - 2)
   match app.dialog {
     :closed => {}
     :picker(selected) => page.put_frame(0, 1, dialogs.picker(app, selected, area))
     :hint(hint) => page.put_frame(0, 1, dialogs.hint(app, hint, area))
+    :printout(first_line) => page.put_frame(0, 0, dialogs.printout(app, first_line, whole))
   }
 
   page.put(1, page.rows - 2, app.message, paint.strong)
@@ -84,6 +86,7 @@ fn keys(app: App) -> List<(Str, Str)> {
     (:picker(_), _) => [("↑↓", "choose"), ("Space or 1-9", "put on"), ("Esc", "back")]
     (:hint(hint), _) if app.can_follow(hint) => [("Enter", "do it"), ("Esc", "back")]
     (:hint(_), _) => [("Esc", "back")]
+    (:printout(_), _) => [("↑↓", "scroll"), ("Esc", "see the table"), ("q", "quit and print")]
     (:closed, _) if app.is_computers_turn() => [("Space", "hurry the Owls"), ("q", "quit")]
     (:closed, :drafting) => [
       ("1 2 3", "take a garment"),
@@ -99,6 +102,7 @@ fn keys(app: App) -> List<(Str, Str)> {
       ("h", "hint"),
       ("Enter", "end turn"),
     ]
-    (:closed, :won | :drawn) => [("q", "quit")]
+    (:closed, :won) => [("p", "wardrobe plan"), ("Tab", "other cast"), ("q", "quit")]
+    (:closed, :drawn) => [("Tab", "other cast"), ("q", "quit")]
   }
 }

@@ -182,3 +182,14 @@ test "the computer beats a player who dresses nobody" {
   expect type_keys(edit app, "123\r  ".repeat(24))
     .contains("The Owls have dressed their whole cast.")
 }
+
+test "a win opens the winner's plan, which scrolls to its last line" {
+  var app = App.new(1, :apprentice)
+  expect type_keys(edit app, "123\r  ".repeat(24)).contains("The Owls dress 6 roles")
+  expect app.printouts.size == 1
+
+  last_line = "{app.printout_lines().last() else ""}"
+  expect type_keys(edit app, down.repeat(40)).contains(last_line)
+  expect type_keys(edit app, escape).contains("Owls ●●●●●●")
+  expect type_keys(edit app, "p").contains("WARDROBE PLAN")
+}

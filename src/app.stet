@@ -7,16 +7,26 @@ import ./garments { Garment, Kind }
 import ./hints { Hint }
 import ./plays { Role, calls_for, cast_size }
 import ./printout
-import ./racks { Hook }
+import ./racks { Hook, Seat }
 import ./rival { Skill }
 import ./wardrobes { Fault, Plan, Wardrobe, empty_plan, finished_roles }
 import ./dresser
 
 // A dialog takes every key while it's open.
-pub type Dialog = closed | picker(selected: Size) | hint(Hint) | printout(first_line: Size)
+pub type Dialog =
+  | closed
+  | picker(selected: Size)
+  | hint(Hint)
+  | printout(first_line: Size)
+  | menu
+  | rules(returns_to_menu: Bool)
+  | confirm_quit
 
 pub data App {
+  rng: random.Rng,
   game: Game,
+  // The company that went first in this game. They take turns at it, since it's an advantage.
+  first: Seat = 0,
   // The computer plays the Owls. Without it, two people share the keyboard.
   computer: Skill? = none,
   // The plan that's being worked on. It's laid down when the turn ends.
@@ -25,20 +35,30 @@ pub data App {
   kind: Kind = :hat,
   // Whether the screen shows the other company's cast.
   is_peeking: Bool = false,
-  dialog: Dialog = :closed,
+  dialog: Dialog = :menu,
   message: Text = "",
   // The plan of each game that has been won, to be printed when the program ends.
   printouts: List<Text> = [],
   has_quit: Bool = false,
 }
 
-pub fn App.new(seed: Int, computer: Skill? = none) -> App {
+pub fn App.new(seed: Int) -> App {
   var rng = random.new(seed)
-  App {
-    game: Game.deal(edit rng, 0),
-    computer,
-    message: "The Larks go first. Take a garment from the rack.",
-  }
+  game = Game.deal(edit rng, 0)
+  App { rng, game }
+}
+
+pub fn App.start(edit self, computer: Skill?) {
+  @computer = computer
+  @dialog = :closed
+  @say("The {@company()} go first.{if computer is none { "" } else { " You are the Larks." }}")
+}
+
+fn App.deal_again(edit self) {
+  @first = racks.opposite(@first)
+  @game = Game.deal(edit @rng, @first)
+  @dialog = :menu
+  @say("")
 }
 
 pub fn App.wardrobe(self) -> read Wardrobe { @game.wardrobes[@game.turn] }
@@ -56,13 +76,30 @@ pub fn App.press(edit self, key: Key) {
     :picker(selected) => @press_in_picker(key, selected)
     :hint(hint) => @press_in_hint(key, hint)
     :printout(first_line) => @press_in_printout(key, first_line)
+    :menu => @press_in_menu(key)
+    :rules(returns_to_menu) => @dialog = if returns_to_menu { :menu } else { :closed }
+    :confirm_quit => if key == :char('y') { @has_quit = true } else { @dialog = :closed }
+  }
+}
+
+fn App.press_in_menu(edit self, key: Key) {
+  match key {
+    :char('1') => @start(:apprentice)
+    :char('2') => @start(:master)
+    :char('3') => @start(none)
+    :char('?') => @dialog = :rules(true)
+    :char('q') => @has_quit = true
+    else => {}
   }
 }
 
 fn App.press_at_table(edit self, key: Key) {
   was_peeking = replace(edit @is_peeking, false)
   match (@game.phase, key) {
-    (_, :char('q')) => @has_quit = true
+    (:won | :drawn, :char('q')) => @has_quit = true
+    (:won | :drawn, :char('n')) => @deal_again()
+    (_, :char('q')) => @dialog = :confirm_quit
+    (_, :char('?')) => @dialog = :rules(false)
     (_, :tab) => @is_peeking = not was_peeking
     (_, :enter | :char(' ')) if @is_computers_turn() => @step_computer()
     _ if @is_computers_turn() => {}
@@ -244,6 +281,7 @@ fn App.press_in_printout(edit self, key: Key, first_line: Size) {
     :page_up | :home => @dialog = :printout(0)
     :page_down | :end => @dialog = :printout(last)
     :escape => @dialog = :closed
+    :char('n') => @deal_again()
     :char('q') => @has_quit = true
     else => {}
   }

@@ -99,3 +99,71 @@ fn dye_looks(edit frame: Frame, column: Int, row: Int, line: Str) {
     }
   }
 }
+
+const clothes_rail: List<Str> = [
+  `   _?_        _?_        _?_        _?_   `,
+  ` /|\ /|\    (\ V /)    /| : |\    /\ V /\ `,
+  `/_| V |_\    \   /    |_| : |_|   \| : |/ `,
+  `  | : |      /   \      | : |      | : |  `,
+  `  |_:_|     /_/_\_\     |/ \|      /_^_\  `,
+]
+
+pub fn menu(area: (Int, Int)) -> Frame {
+  var frame = paint.box(area.0, area.1, faint)
+  top = (frame.rows - 18) / 2
+  paint.centered(edit frame, top, "ONE WARDROBE, WHOLE CAST", accent)
+  paint.centered(edit frame, top + 1, "Two companies, two plays, one spinning rack.", paint.plain)
+  paint.centered(edit frame, top + 3, "o{"═".repeat(48)}o", faint)
+  for row, line in clothes_rail {
+    for at, color in garments.Color.all {
+      frame.put(19 + 11 * at, top + 4 + row, line[11 * at..11 * at + 9], dyed(color))
+    }
+  }
+
+  choices = ["Play an apprentice", "Play a wardrobe master", "Play a friend at this keyboard"]
+  for at, choice in choices {
+    frame.put(24, top + 11 + 2 * at, "{at + 1}", accent)
+    frame.put(27, top + 11 + 2 * at, choice, paint.plain)
+  }
+
+  frame
+}
+
+const rule_lines: List<(Str, Str)> = [
+  ("Win", "Be the first company to dress all six of its roles."),
+  ("", ""),
+  ("Take", "Press 1, 2 or 3 for a garment in the section facing you. The rack"),
+  ("", "turns that many notches, and its tags show what your rival will get."),
+  ("", ""),
+  ("Dress", "Fill a role's blanks with pieces all of one color, or of one period."),
+  ("", "The grids show the Hats, Coats and Shoes that each company owns."),
+  ("", "Whatever is in one row or one column of a grid matches."),
+  ("", ""),
+  ("Share", "A garment can be in any number of costumes, so long as no two of"),
+  ("", "those roles have a ● in the same scene."),
+  ("", ""),
+  ("Change", "Rearrange all that you like, but every costume that was finished"),
+  ("", "has to be finished again before your turn ends."),
+  ("", ""),
+  ("Keys", "Arrows  move about the cast       h      show a hint"),
+  ("", "Space   put a garment on          Tab    see the other cast"),
+  ("", "x       take it off               Enter  end your turn"),
+  ("", "u       undo this turn's changes  q      quit"),
+]
+
+pub fn rules(area: (Int, Int)) -> Frame {
+  var frame = titled("How to play", area)
+  top = (frame.rows - rule_lines.size + 1) / 2
+  for row, (heading, line) in rule_lines {
+    frame.put(2, top + row, heading, paint.strong)
+    frame.put(10, top + row, line, paint.plain)
+  }
+
+  frame
+}
+
+pub fn confirm_quit() -> Frame {
+  var frame = paint.box(30, 3, accent)
+  paint.centered(edit frame, 1, "Abandon this game? (y/n)", paint.strong)
+  frame
+}

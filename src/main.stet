@@ -34,7 +34,7 @@ fn run_on_screen(edit app: App) -> ui.Ending {
 
 fn main() -> u8 {
   options = cli.read<Options>("wardrobe") catch e { return cli.report(e) }
-  var app = App.new(options.seed else Random.below(Int.max_value()), :master)
+  var app = App.new(options.seed else Random.below(Int.max_value()))
   ending = run_on_screen(edit app) catch e {
     return io.report(1, "wardrobe: can't use the terminal: {e}")
   }

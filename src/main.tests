@@ -13,7 +13,8 @@ with Env = FakeEnv.new(),
 test "q quits, and the terminal is put back" {
   // If the q were lost, the program would rightly keep running.
   run_as_written()
-  Stdin.after(2s, "q")
+  Stdin.after(1s, "1")
+  Stdin.after(2s, "qy")
   expect main() == 0 and Terminal.mode is :normal
   expect Stdout.out.contains("trunk")
 }
@@ -39,6 +40,7 @@ test "it says so if there's no terminal" {
 test "the winner's plan is printed after the screen is put back, even at Ctrl-C" {
   run_as_written()
   Env.arguments = ["--seed", "1"]
+  Stdin.after(500ms, "1")
   Stdin.after(1s, "123\r  ".repeat(24))
   Stdin.after(2s, each("q", "\x03"))
   _ = main()

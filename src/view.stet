@@ -54,6 +54,9 @@ fn table_top(app: App, gap: Size) -> Frame {
   whole = (paint.columns, page.rows - 2)
   match app.dialog {
     :closed => {}
+    :menu => page.put_frame(0, 0, dialogs.menu(whole))
+    :rules(_) => page.put_frame(0, 0, dialogs.rules(whole))
+    :confirm_quit => page.put_frame(25, 4 + gap, dialogs.confirm_quit())
     :picker(selected) => page.put_frame(0, 1, dialogs.picker(app, selected, area))
     :hint(hint) => page.put_frame(0, 1, dialogs.hint(app, hint, area))
     :printout(first_line) => page.put_frame(0, 0, dialogs.printout(app, first_line, whole))
@@ -83,15 +86,24 @@ fn cast(app: App) -> Frame {
 
 fn keys(app: App) -> List<(Str, Str)> {
   match (app.dialog, app.game.phase) {
+    (:menu, _) => [("1 2 3", "start"), ("?", "how to play"), ("q", "quit")]
+    (:rules(_), _) => [("Any key", "back")]
+    (:confirm_quit, _) => [("y", "quit"), ("Any other key", "play on")]
     (:picker(_), _) => [("↑↓", "choose"), ("Space or 1-9", "put on"), ("Esc", "back")]
     (:hint(hint), _) if app.can_follow(hint) => [("Enter", "do it"), ("Esc", "back")]
     (:hint(_), _) => [("Esc", "back")]
-    (:printout(_), _) => [("↑↓", "scroll"), ("Esc", "see the table"), ("q", "quit and print")]
+    (:printout(_), _) => [
+      ("↑↓", "scroll"),
+      ("Esc", "see the table"),
+      ("n", "new game"),
+      ("q", "quit and print"),
+    ]
     (:closed, _) if app.is_computers_turn() => [("Space", "hurry the Owls"), ("q", "quit")]
     (:closed, :drafting) => [
       ("1 2 3", "take a garment"),
       ("h", "hint"),
       ("Tab", "other cast"),
+      ("?", "rules"),
       ("q", "quit"),
     ]
     (:closed, :dressing) => [
@@ -101,8 +113,14 @@ fn keys(app: App) -> List<(Str, Str)> {
       ("u", "undo"),
       ("h", "hint"),
       ("Enter", "end turn"),
+      ("?", "rules"),
     ]
-    (:closed, :won) => [("p", "wardrobe plan"), ("Tab", "other cast"), ("q", "quit")]
-    (:closed, :drawn) => [("Tab", "other cast"), ("q", "quit")]
+    (:closed, :won) => [
+      ("p", "wardrobe plan"),
+      ("n", "new game"),
+      ("Tab", "other cast"),
+      ("q", "quit"),
+    ]
+    (:closed, :drawn) => [("n", "new game"), ("Tab", "other cast"), ("q", "quit")]
   }
 }

@@ -12,9 +12,15 @@ const down = "\x1b[B"
 const right = "\x1b[C"
 const escape = "\x1b"
 
+fn started(seed: Int, computer: rival.Skill? = none) -> App {
+  var app = App.new(seed)
+  app.start(computer)
+  app
+}
+
 // The Larks own these garments, have dressed nobody and are about to draft from `offered`.
 fn app_owning(owned: Str, offered: Str) -> App {
-  App { ..App.new(1), game: samples.game_owning(cards(owned), cards(offered)) }
+  App { ..started(1), game: samples.game_owning(cards(owned), cards(offered)) }
 }
 
 fn render(edit session: ui.Session, edit app: App) -> Text {
@@ -30,7 +36,7 @@ fn type_keys(edit app: App, keys: Str, size: (Int, Int) = (80, 24)) -> Text {
 }
 
 test "the screen shows the rack, and where each hook would turn it" {
-  var app = App.new(1)
+  var app = started(1)
   screen = type_keys(edit app, "")
   for hook in 0..3 {
     garment = app.game.rack.offer(0, hook) else panic("the rack starts full")
@@ -39,7 +45,7 @@ test "the screen shows the rack, and where each hook would turn it" {
 }
 
 test "a number takes a garment, and Enter passes the turn" {
-  var app = App.new(1)
+  var app = started(1)
   garment = app.game.rack.offer(0, 1) else panic("the rack starts full")
   expect type_keys(edit app, "2").contains("The Larks take the {garment.name()}.")
   expect type_keys(edit app, "2\r").contains("1 → Larks")
@@ -47,13 +53,13 @@ test "a number takes a garment, and Enter passes the turn" {
 }
 
 test "a window that's too small says so, and takes no moves" {
-  var app = App.new(1)
+  var app = started(1)
   expect type_keys(edit app, "1", each((79, 24), (80, 23))).contains("Enlarge")
   expect app.game.phase is :drafting
 }
 
 test "a screen of any size can be drawn" (columns: u8, rows: u8) {
-  var app = App.new(1)
+  var app = started(1)
   _ = type_keys(edit app, "", (Int(columns), Int(rows)))
 }
 
@@ -108,7 +114,7 @@ test "the picker doesn't open if there's nothing to pick" {
 
 test "the picker scrolls to the last of sixteen hats" {
   hats = garments.deck()[..16].list()
-  var app = App { ..App.new(1), game: samples.game_owning(hats[..15], hats[15..]) }
+  var app = App { ..started(1), game: samples.game_owning(hats[..15], hats[15..]) }
   expect type_keys(edit app, "1 {up}").contains("blue Deco hat")
 }
 
@@ -147,7 +153,7 @@ fn costume_on(screen: Str, name: Str) -> garments.Costume {
 }
 
 test "what a hint shows is exactly what following it lays down, for every role" (seed: Int) {
-  var app = App.new(seed), rng = random.new(seed)
+  var app = started(seed), rng = random.new(seed)
   while not app.game.is_over() {
     seat = app.game.turn
     screen = type_keys(edit app, "h")
@@ -166,7 +172,7 @@ test "what a hint shows is exactly what following it lays down, for every role" 
 }
 
 test "the computer takes its turn by itself, and the player can't take it over" {
-  var app = App.new(1, :master), session = ui.Session.new((80, 24))
+  var app = started(1, :master), session = ui.Session.new((80, 24))
   session.send_keys("1\r2h")
   _ = render(edit session, edit app)
   expect app.game.turn == 1 and app.game.phase is :drafting and app.dialog is :closed
@@ -178,13 +184,13 @@ test "the computer takes its turn by itself, and the player can't take it over" 
 }
 
 test "the computer beats a player who dresses nobody" {
-  var app = App.new(1, each(rival.Skill.all))
+  var app = started(1, each(rival.Skill.all))
   expect type_keys(edit app, "123\r  ".repeat(24))
     .contains("The Owls have dressed their whole cast.")
 }
 
 test "a win opens the winner's plan, which scrolls to its last line" {
-  var app = App.new(1, :apprentice)
+  var app = started(1, :apprentice)
   expect type_keys(edit app, "123\r  ".repeat(24)).contains("The Owls dress 6 roles")
   expect app.printouts.size == 1
 
@@ -192,4 +198,66 @@ test "a win opens the winner's plan, which scrolls to its last line" {
   expect type_keys(edit app, down.repeat(40)).contains(last_line)
   expect type_keys(edit app, escape).contains("Owls ●●●●●●")
   expect type_keys(edit app, "p").contains("WARDROBE PLAN")
+}
+
+test "the menu chooses the rival, and leads to the rules and back" {
+  var app = App.new(1)
+  (key, computer) =
+    each(("1", some(rival.Skill.apprentice)), ("2", some(rival.Skill.master)), ("3", none))
+  expect type_keys(edit app, "?").contains("How to play")
+  expect type_keys(edit app, "1").contains("ONE WARDROBE, WHOLE CAST")
+  expect type_keys(edit app, key).contains("30 in the trunk") and app.computer == computer
+}
+
+test "quitting in the middle of a game asks first" {
+  var app = started(1)
+  expect type_keys(edit app, "q").contains("Abandon this game?")
+  _ = type_keys(edit app, "1")
+  expect not app.has_quit and app.game.phase is :drafting
+  _ = type_keys(edit app, "qy")
+  expect app.has_quit
+}
+
+test "the other company goes first in the next game, and the last plan is kept" {
+  var app = started(1, :apprentice)
+  _ = type_keys(edit app, "123\r  ".repeat(24))
+  expect type_keys(edit app, "n3").contains("The Owls go first.")
+  expect app.game.rack.trunk_size() == 30 and app.printouts.size == 1
+}
+
+test "whatever is typed, no garment is shown twice in a scene and every message fits" (seed: Int) {
+  var app = App.new(seed), rng = random.new(seed)
+  keys = [
+    "1",
+    "2",
+    "3",
+    "9",
+    " ",
+    " ",
+    " ",
+    "\r",
+    "\r",
+    "h",
+    "x",
+    "u",
+    "\t",
+    "?",
+    "q",
+    "n",
+    "p",
+    "é",
+    up,
+    down,
+    right,
+    "\x1b[D",
+    escape,
+  ]
+  for _ in 0..300 {
+    _ = type_keys(edit app, keys[rng.below(keys.size)])
+    plan = app.shown_plan()
+    expect app.message.char_count() < paint.columns
+    expect app.wardrobe().play.chart.all(scene => scene.all(one => scene.all(other => {
+      one == other or plan[one].shared_with(plan[other]) is none
+    })))
+  }
 }

@@ -35,6 +35,8 @@ pub data App {
   kind: Kind = :hat,
   // Whether the screen shows the other company's cast.
   is_peeking: Bool = false,
+  // How many notches the picture of the rack still has to turn, to catch up with the game.
+  spin: Size = 0,
   dialog: Dialog = :menu,
   message: Text = "",
   // The plan of each game that has been won, to be printed when the program ends.
@@ -71,6 +73,7 @@ pub fn App.shown_plan(self) -> Plan {
 fn App.company(self) -> Str { company_names[@game.turn] }
 
 pub fn App.press(edit self, key: Key) {
+  @spin = 0
   match @dialog {
     :closed => @press_at_table(key)
     :picker(selected) => @press_in_picker(key, selected)
@@ -121,7 +124,9 @@ fn App.press_at_table(edit self, key: Key) {
 }
 
 fn App.draft(edit self, hook: Hook) {
+  before = @game.rack.turned
   garment = @game.draft(hook) else return @say("Hook {hook + 1} is empty.")
+  @spin = (@game.rack.turned - before).floor_mod(racks.section_count)
   @fitting = @wardrobe().plan
   @kind = garment.kind
   @role = plays.roles.first_where(role => @is_gap(role, garment.kind)) else 0

@@ -38,7 +38,8 @@ table spot(place: Place) -> (Int, Int, Int) {
   5 => (4, 5, 8)
 }
 
-pub fn rack(game: Game) -> Frame {
+// Draws the rack as it was `spin` notches ago.
+pub fn rack(game: Game, spin: Size) -> Frame {
   var frame = paint.box(paint.columns - 2, 9, faint)
   frame.put(0, 4, "▼", plain)
   frame.put(frame.columns - 1, 4, "▲", plain)
@@ -48,7 +49,7 @@ pub fn rack(game: Game) -> Frame {
     (column, row, _) = spot(place)
     is_offered = game.phase is :drafting and place == place_facing(game.turn)
     for hook in 0..hook_count {
-      garment = game.rack.garment_at(place, hook) else continue
+      garment = game.rack.garment_at((place + spin) % section_count, hook) else continue
       if is_offered { frame.put(column - 2, row + hook, "{hook + 1}", accent) }
       style = Style { ..dyed(garment.look.color), bold: is_offered }
       frame.put(column, row + hook, garment.name(), style)
@@ -73,7 +74,7 @@ fn tag_sections(edit frame: Frame, game: Game) {
     if after.draft(game.turn, hook) is none or after.is_bare() { continue }
     place = (place_facing(other) + game.rack.turned - after.turned).floor_mod(section_count)
     (column, _, rail) = spot(place)
-    indent = if place == place_facing(game.turn) { 13 } else { 3 }
+    indent = if place == place_facing(0) or place == place_facing(1) { 13 } else { 3 }
 
     // When some sections are empty, two hooks can send the same one.
     tag = " {hooks_sending(game, after.turned)} → {company_names[other]} "

@@ -9,6 +9,7 @@ import ./racks { opposite }
 
 // How long the player gets to look at each half of the computer's turn.
 const computer_pause = 900ms
+const notch_time = 220ms
 
 pub fn show(edit app: App) {
   ui.with_size((columns, rows) => {
@@ -26,7 +27,9 @@ pub fn show(edit app: App) {
       return ui.text("Enlarge the window to {paint.columns} by {paint.rows}, or press q to quit.")
     }
 
-    if app.is_computers_turn() and app.dialog is :closed {
+    if app.spin > 0 {
+      if ui.every("spin", notch_time) { app.spin -= 1 }
+    } else if app.is_computers_turn() and app.dialog is :closed {
       if ui.after("computer {app.game.phase}", computer_pause) { app.step_computer() }
     }
 
@@ -42,7 +45,7 @@ fn table_top(app: App, gap: Size) -> Frame {
   var page = Frame.new((paint.columns, paint.rows + 4 * gap))
   game = app.game
   page.put_frame(0, 0, board.scores(game))
-  page.put_frame(1, 1 + gap, board.rack(game))
+  page.put_frame(1, 1 + gap, board.rack(game, app.spin))
   for seat in 0..2 {
     page.put_frame(2 + 40 * seat, 10 + 2 * gap, board.collection(game.wardrobes[seat], seat))
   }

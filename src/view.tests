@@ -179,6 +179,11 @@ test "the computer takes its turn by itself, and the player can't take it over" 
 
   session.advance(computer_pause)
   expect render(edit session, edit app).contains("The Owls take the")
+  while app.spin > 0 {
+    session.advance(notch_time)
+    _ = render(edit session, edit app)
+  }
+
   session.advance(computer_pause)
   expect render(edit session, edit app).contains("Larks to play.")
 }
@@ -260,4 +265,25 @@ test "whatever is typed, no garment is shown twice in a scene and every message 
       one == other or plan[one].shared_with(plan[other]) is none
     })))
   }
+}
+
+test "the rack is seen to turn, a notch at a time" {
+  var app = started(1), session = ui.Session.new((80, 24))
+  name = app.game.rack.offer(0, 0)?.name() else panic("the rack starts full")
+  session.send_keys("3")
+  for (row, column) in [(6, 31), (6, 57), (2, 57), (2, 31)] {
+    line = render(edit session, edit app).lines()[row].char_list()
+    expect line[column..].starts_with(name.char_list())
+    session.advance(notch_time)
+  }
+
+  expect app.spin == 0
+}
+
+test "an empty hook can't be taken, and a bare rack is a draw" {
+  var app = started(1)
+  while app.game.rack.offer(app.game.turn, 0) is not none { _ = type_keys(edit app, "1\r") }
+  expect type_keys(edit app, "1").contains("Hook 1 is empty.")
+  expect type_keys(edit app, "123\r".repeat(48)).contains("It's a draw.")
+  expect app.printouts.is_empty()
 }

@@ -1,6 +1,4 @@
-// Types into the built program, PROGRAM, on a terminal of its own, and checks what it draws.
-//
-// Keep this to starting, a key or two and quitting. Test whole screens with a ui.Session.
+// Plays two whole games of the built program, PROGRAM, on a terminal of its own.
 import exec
 import net
 import settings
@@ -25,16 +23,22 @@ fn main() {
     input_permit: exec.any_input(),
   }
 
-  // To pass arguments, write "{program} ARG" in place of `program`.
   :started(child) = exec.start(program, options) else panic("it didn't start")
   terminal = Exec.stream(child, :input) else panic("it has no terminal")
   var screen = tui.Pane.new(80, 24, 0)
   wait_for(terminal, edit screen, "ONE WARDROBE")
-  terminal.add("3".bytes)
-  wait_for(terminal, edit screen, "30 in the trunk")
-  terminal.add("1".bytes)
-  wait_for(terminal, edit screen, "29 in the trunk")
-  terminal.add("qy".bytes)
+
+  // The first game is against a master, and the player lays down every hint.
+  terminal.add("2{"123h\r\r  ".repeat(24)}".bytes)
+  wait_for(terminal, edit screen, "WARDROBE PLAN")
+
+  // The second is the longest that there can be. Two people ask for a hint on every turn, and never
+  // dress anyone.
+  terminal.add("n3{"hh123hh\r".repeat(48)}".bytes)
+  wait_for(terminal, edit screen, "It's a draw.")
+
+  terminal.add("q".bytes)
+  wait_for(terminal, edit screen, "Quick changes")
 
   // Read to the end, since it can't end while the terminal's buffer is full.
   while tasks.limit_waits(10s, () => terminal.next()) is not none {}

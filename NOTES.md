@@ -18,3 +18,21 @@ SPEC.md is a short brief. These are the readings that the program takes, for the
 5. No garment is ever lost or copied: each is in the trunk, on the rack or with one company.
 6. A turn takes one garment, from the section that faces you, and that turns the rack.
 7. The first company to dress its whole cast wins, and nothing changes after that.
+
+## Other rules
+- The deck has one garment for each of 3 kinds, 4 colors and 4 periods. The rack holds 18 of them.
+- Both plays in a game have the same scene chart, and every chart can be dressed with nine garments.
+- Nothing is hidden but the order of the trunk, and the computer doesn't look at that.
+- A hook is refilled from the trunk at once. When the trunk is empty, the rack turns on past any empty
+  section.
+- Garments are never discarded, and a company may keep any number that nobody wears.
+- An unfinished costume may be laid down if its pieces match so far, and may be taken apart later.
+- Putting a garment on a role takes it off anyone who shares a scene with that role.
+- A draft can't be undone.
+- A hint names a garment only if fewer roles could be dressed without it. For that garment, it changes
+  finished costumes only if it has to.
+- The Larks go first in the first game, and the companies alternate after that. Between two computer
+  players of the same skill, the one that goes first wins a little over 60% of games.
+- The computer plays the Owls. If it wins, its plan is shown and printed too.
+- In a window under 80 by 24, the game pauses and only q and Ctrl-C work.
+- A game that's abandoned isn't saved.

@@ -62,6 +62,10 @@ pub fn Game.draft(edit self, hook: Hook) -> Garment? {
     self == old self
   }
 
+  claim if result is not none and (old @rack).trunk_size() > 0 {
+    @rack.turned == ((old @rack).turned + hook + 1) % racks.section_count
+  }
+
   claim @turn == old @turn and @wardrobes[@turn].plan == (old @wardrobes)[@turn].plan
   claim @wardrobes[opposite(@turn)] == (old @wardrobes)[opposite(@turn)]
 

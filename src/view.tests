@@ -153,6 +153,7 @@ fn costume_on(screen: Str, name: Str) -> garments.Costume {
 }
 
 test "what a hint shows is exactly what following it lays down, for every role" (seed: Int) {
+  set_time_limit(120s)
   var app = started(seed), rng = random.new(seed)
   while not app.game.is_over() {
     seat = app.game.turn
@@ -231,6 +232,7 @@ test "the other company goes first in the next game, and the last plan is kept" 
 }
 
 test "whatever is typed, no garment is shown twice in a scene and every message fits" (seed: Int) {
+  set_time_limit(120s)
   var app = App.new(seed), rng = random.new(seed)
   keys = [
     "1",

@@ -1,7 +1,6 @@
 // The state of the interface, and what each key does to it. Nothing here draws or uses a port.
 import random
 import extra/tui { Key }
-import ./board { company_names }
 import ./games { Game }
 import ./garments { Garment, Kind }
 import ./hints { Hint }
@@ -70,7 +69,7 @@ pub fn App.shown_plan(self) -> Plan {
   if @game.phase is :dressing { @fitting } else { @wardrobe().plan }
 }
 
-fn App.company(self) -> Str { company_names[@game.turn] }
+fn App.company(self) -> Str { games.company_names[@game.turn] }
 
 pub fn App.press(edit self, key: Key) {
   @spin = 0

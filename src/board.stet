@@ -7,8 +7,6 @@ import ./plays { Play, Role, calls_for, cast_size }
 import ./racks { Place, Seat, hook_count, opposite, place_facing, section_count }
 import ./wardrobes { Plan, Wardrobe, finished_roles, is_finished }
 
-pub const company_names: [Str; 2] = ["Larks", "Owls"]
-
 // Each company's play, and how much of its cast is dressed.
 pub fn scores(game: Game) -> Frame {
   var frame = Frame.new((paint.columns, 1))
@@ -20,7 +18,7 @@ pub fn scores(game: Game) -> Frame {
     frame.put(
       2 + 40 * seat,
       0,
-      "{company_names[seat]} {lights} {wardrobe.play.script.title}",
+      "{games.company_names[seat]} {lights} {wardrobe.play.script.title}",
       style,
     )
   }
@@ -59,7 +57,7 @@ pub fn rack(game: Game, spin: Size) -> Frame {
   for seat in 0..2 {
     (column, _, rail) = spot(place_facing(seat))
     style = if seat == game.turn { accent } else { plain }
-    frame.put(column - 7, rail, "┤ facing the {company_names[seat]} ├", style)
+    frame.put(column - 7, rail, "┤ facing the {games.company_names[seat]} ├", style)
   }
 
   if game.phase is :drafting { tag_sections(edit frame, game) }
@@ -77,7 +75,7 @@ fn tag_sections(edit frame: Frame, game: Game) {
     indent = if place == place_facing(0) or place == place_facing(1) { 13 } else { 3 }
 
     // When some sections are empty, two hooks can send the same one.
-    tag = " {hooks_sending(game, after.turned)} → {company_names[other]} "
+    tag = " {hooks_sending(game, after.turned)} → {games.company_names[other]} "
     frame.put(column + indent, rail, tag, plain)
   }
 }
@@ -103,7 +101,7 @@ table initial(kind: Kind) -> Str {
 // A grid of what a company owns, in which the garments of any row or any column match.
 pub fn collection(wardrobe: Wardrobe, seat: Seat) -> Frame {
   var frame = Frame.new((38, 5))
-  frame.put(0, 0, company_names[seat], strong)
+  frame.put(0, 0, games.company_names[seat], strong)
   for across, period in Period.all { frame.put(8 + 7 * across, 0, period.title, plain) }
   for down, color in Color.all {
     frame.put(1, 1 + down, color.name, dyed(color))

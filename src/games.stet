@@ -5,6 +5,8 @@ import ./plays { Play, cast_size }
 import ./racks { Hook, Rack, Seat, opposite }
 import ./wardrobes { Plan, Wardrobe, is_finished }
 
+pub const company_names: [Str; 2] = ["Larks", "Owls"]
+
 // After `won`, the winner is the company whose turn it was.
 pub type Phase = drafting | dressing | won | drawn
 

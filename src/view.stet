@@ -2,8 +2,9 @@
 import extra/term_ui as ui
 import extra/tui { Frame }
 import ./app { App }
-import ./board { company_names }
+import ./board
 import ./dialogs
+import ./games
 import ./paint
 import ./racks { opposite }
 
@@ -74,10 +75,10 @@ fn cast(app: App) -> Frame {
   seat = if app.is_peeking { opposite(app.game.turn) } else { app.game.turn }
   wardrobe = app.game.wardrobes[seat]
   if app.game.phase is not :dressing or app.is_peeking {
-    return board.cast(wardrobe, wardrobe.plan, company_names[seat])
+    return board.cast(wardrobe, wardrobe.plan, games.company_names[seat])
   }
 
-  var frame = board.cast(wardrobe, app.fitting, company_names[seat])
+  var frame = board.cast(wardrobe, app.fitting, games.company_names[seat])
   if app.is_computers_turn() {
     board.mark_changes(edit frame, wardrobe.plan, app.fitting)
   } else {

@@ -258,6 +258,7 @@ fn App.end_turn(edit self) {
   summary = "The {@company()} took the {taken.name()}{dressed}."
 
   @game.lay_down(@fitting) catch fault { return @say(explain(@wardrobe().play, fault)) }
+  @is_peeking = false
   @say(match @game.phase {
     :won => "Curtain up! The {@company()} have dressed their whole cast."
     :drawn => "The rack is bare, and neither play can open. It's a draw."

@@ -289,3 +289,10 @@ test "an empty hook can't be taken, and a bare rack is a draw" {
   expect type_keys(edit app, "123\r".repeat(48)).contains("It's a draw.")
   expect app.printouts.is_empty()
 }
+
+test "a player who looks at their own cast during the computer's turn still sees it afterward" {
+  var app = started(1, :apprentice)
+  expect type_keys(edit app, "1\r \t").contains("Larks  scene")
+  app.step_computer()
+  expect type_keys(edit app, "").contains("Larks  scene")
+}

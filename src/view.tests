@@ -1,39 +1,10 @@
-// A Session runs the view with no terminal.
-
 import random
 import ./samples { cards, costume_of, crown, fool, ghost, herald, queen }
+import ./screens { app_owning, down, escape, render, right, started, type_keys, up }
 import ./wardrobes { empty_plan }
 import ./garments
 import ./plays
 import ./rival
-
-const up = "\x1b[A"
-const down = "\x1b[B"
-const right = "\x1b[C"
-const escape = "\x1b"
-
-fn started(seed: Int, computer: rival.Skill? = none) -> App {
-  var app = App.new(seed)
-  app.start(computer)
-  app
-}
-
-// The Larks own these garments, have dressed nobody and are about to draft from `offered`.
-fn app_owning(owned: Str, offered: Str) -> App {
-  App { ..started(1), game: samples.game_owning(cards(owned), cards(offered)) }
-}
-
-fn render(edit session: ui.Session, edit app: App) -> Text {
-  session.render((edit provider) => with ui.View = edit provider { show(edit app) }).text()
-}
-
-// Returns the text on the screen after these keys are typed.
-fn type_keys(edit app: App, keys: Str, size: (Int, Int) = (80, 24)) -> Text {
-  var session = ui.Session.new(size)
-  _ = render(edit session, edit app)
-  session.send_keys(keys)
-  render(edit session, edit app)
-}
 
 test "the screen shows the rack, and where each hook would turn it" {
   var app = started(1)

@@ -1,0 +1,127 @@
+// Runs the view with no terminal, and reads the screen as a player would: by its headings, and with
+// no help from the code that draws it.
+import random
+import extra/term_ui as ui
+import ./app { App }
+import ./dresser
+import ./garments { Kind }
+import ./plays { Play, Role }
+import ./rival
+import ./samples { cards }
+import ./view
+import ./wardrobes { Plan }
+
+pub const up = "\x1b[A"
+pub const down = "\x1b[B"
+pub const right = "\x1b[C"
+pub const escape = "\x1b"
+
+// The smallest window, the sizes on each side of where the layout spreads out, and a large one.
+pub const windows: List<(Int, Int)> = [(80, 24), (81, 27), (80, 28), (133, 51)]
+
+pub fn started(seed: Int, computer: rival.Skill? = none) -> App {
+  var app = App.new(seed)
+  app.start(computer)
+  app
+}
+
+// The Larks own these garments, have dressed nobody and are about to draft from `offered`.
+pub fn app_owning(owned: Str, offered: Str) -> App {
+  App { ..started(1), game: samples.game_owning(cards(owned), cards(offered)) }
+}
+
+// Returns the app before each draft of a game between two people, and at its end. They take any
+// garment. If they never dress anyone, the game goes on until the rack is bare.
+pub fn turns(seed: Int, they_dress: Bool) -> List<App> {
+  var app = started(seed), rng = random.new(seed)
+  var seen: List<App> = [app]
+  while not app.game.is_over() {
+    app.press(:char(['1', '2', '3'][rng.below(3)]))
+    if app.game.phase is :drafting { continue }
+    if they_dress { app.fitting = dresser.fullest_plan(app.wardrobe()) }
+    app.press(:enter)
+    app.dialog = :closed
+    seen.push(app)
+  }
+
+  seen
+}
+
+pub fn render(edit session: ui.Session, edit app: App) -> Text {
+  session.render((edit provider) => with ui.View = edit provider { view.show(edit app) }).text()
+}
+
+// Returns the text on the screen after these keys are typed.
+pub fn type_keys(edit app: App, keys: Str, size: (Int, Int) = (80, 24)) -> Text {
+  var session = ui.Session.new(size)
+  _ = render(edit session, edit app)
+  session.send_keys(keys)
+  render(edit session, edit app)
+}
+
+pub fn screen_of(take app: App, size: (Int, Int) = (80, 24)) -> Text {
+  var shown = app, session = ui.Session.new(size)
+  render(edit session, edit shown)
+}
+
+// Returns the column where this text starts.
+pub fn column_of(line: Str, text: Str) -> Int {
+  (before, some(_)) = line.cut_text(text) else panic("there's no {text} in {line}")
+  before.char_count()
+}
+
+pub fn row_of(screen: Str, text: Str) -> Int {
+  screen.lines().find_where(line => line.contains(text)) else panic("there's no {text} in {screen}")
+}
+
+// Returns what's in these columns, without the spaces around it.
+pub fn cell(line: Str, column: Int, width: Int) -> Text {
+  var text = ""
+  for at, char in line.char_list() {
+    if column <= at < column + width { text.push_char(char) }
+  }
+
+  "{text.trim()}"
+}
+
+// One role's row in a picture of a cast. `scenes` has the numbers that stand above its dots.
+pub data CastRow { name: Text, scenes: List<Int>, pieces: List<Text>, status: Text }
+
+// Reads the six rows under a heading such as "Larks".
+pub fn read_cast(screen: Str, heading: Str) -> List<CastRow> {
+  lines = screen.lines()
+  top = row_of(screen, "{heading.pad_end(7)}scene")
+  titles = lines[top]
+  lines[top + 1..top + 7].map(line => CastRow {
+    name: cell(line, column_of(titles, heading) + 1, 11),
+    scenes: [1, 2, 3, 4, 5].filter(number => cell(line, column_of(titles, "{number}"), 1) == "●"),
+    pieces: Kind.all.map(kind => cell(line, column_of(titles, kind.name), 12)),
+    status: cell(line, column_of(titles, "shoes") + 14, 9),
+  })
+}
+
+// The rows that a cast should have, if its costumes all match and none has been undone.
+pub fn cast_rows(play: Play, plan: Plan) -> List<CastRow> {
+  plays.roles.map(role => cast_row(play, plan, role))
+}
+
+fn cast_row(play: Play, plan: Plan, role: Role) -> CastRow {
+  blank = "____________"
+  pieces = Kind.all.map(kind => {
+    plan[role].look(kind)?.name() else if plays.calls_for(role, kind) { "{blank}" } else { "" }
+  })
+
+  looks = Kind.all.filter_map(kind => plan[role].look(kind))
+  CastRow {
+    name: play.script.names[role],
+    scenes: [1, 2, 3, 4, 5].filter(number => play.chart[number - 1].has(role)),
+    pieces,
+    status: if pieces.any(piece => piece == blank) {
+      ""
+    } else if looks.all(look => look.color == looks[0].color) {
+      "✓ {looks[0].color.name}"
+    } else {
+      "✓ {looks[0].period.title}"
+    },
+  }
+}

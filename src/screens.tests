@@ -125,3 +125,16 @@ fn cast_row(play: Play, plan: Plan, role: Role) -> CastRow {
     },
   }
 }
+
+// Reads the mark before each piece of a cast, as three characters for each role, with . for none.
+pub fn read_marks(screen: Str, heading: Str) -> List<Text> {
+  lines = screen.lines()
+  top = row_of(screen, "{heading.pad_end(7)}scene")
+  lines[top + 1..top + 7].map(
+    line => Kind.all
+      .map(kind => {
+        cell(line, column_of(lines[top], kind.name) - 1, 1).pad_end(1, '.')
+      })
+      .join("")
+  )
+}

@@ -1,0 +1,108 @@
+import ./games { company_names }
+import ./samples { costume_of, fool, herald, queen, usurper }
+import ./screens { CastRow, cast_rows, read_cast, read_marks, turns, type_keys, windows }
+
+// The Larks have taken the shoes that the Fool needs, and are trying on pieces that are in the way.
+fn with_wrong_fitting() -> App {
+  var app = screens.app_owning("red Tudor hat, red Deco coat, blue Greek hat", "gold Tudor shoes")
+  _ = type_keys(edit app, "1")
+  app.fitting[queen] = costume_of("red Tudor hat")
+  app.fitting[usurper] = costume_of("gold Tudor shoes")
+  app.fitting[herald] = costume_of("blue Greek hat, red Deco coat")
+  app
+}
+
+test "a hint marks what's put on, changed and taken off, down to the sixth role" {
+  var app = with_wrong_fitting()
+  screen = type_keys(edit app, "h", each(windows))
+  expect read_marks(screen, "After") == ["-..", "..-", "...", "*..", "...", "+.+"]
+  expect read_cast(screen, "After")[fool].pieces == ["red Tudor", "", "gold Tudor"]
+  expect screen.contains("+ put on    * changed    - taken off")
+  expect screen.contains("Newly dressed: Herald, Fool ")
+
+  // The cast that the marks compare it with is still in sight.
+  expect read_cast(screen, "Larks")[herald].pieces == ["blue Greek", "red Deco", ""]
+}
+
+// The marks that belong between two pictures of a cast.
+fn marks_between(now: [CastRow], after: [CastRow]) -> List<Text> {
+  plays.roles.map(
+    role => [0, 1, 2]
+      .map(at => {
+        (was, will_be) = (now[role].pieces[at], after[role].pieces[at])
+        if was == will_be { return "." }
+        if was.starts_with("_") { "+" } else if will_be.starts_with("_") { "-" } else { "*" }
+      })
+      .join("")
+  )
+}
+
+test "in any window, a hint shows all that following it lays down, and marks each change" {
+  window = each(windows)
+  var marks_seen = ""
+  for seed in 0..6 {
+    var apps = turns(seed, they_dress: true)
+    for edit app in apps {
+      seat = app.game.turn
+      before = app.game.wardrobes[seat]
+      screen = type_keys(edit app, "h", window)
+      :hint(Hint { pick: some(pick), .. }) = app.dialog else continue
+
+      _ = type_keys(edit app, "\r\r", window)
+      after = app.game.wardrobes[seat]
+      expect app.game.phase is not :dressing and after.garments == before.garments + [pick.garment]
+      expect screen.contains(
+        "The {pick.garment.name()} on hook {pick.hook + 1} completes a costume."
+      )
+
+      (now, shown) = (read_cast(screen, company_names[seat]), read_cast(screen, "After"))
+      expect now == cast_rows(before.play, before.plan)
+      expect shown == cast_rows(after.play, after.plan)
+
+      newcomers = plays.roles.filter(role => now[role].status == "" and shown[role].status != "")
+      expect screen.contains("Newly dressed: {newcomers.map(role => now[role].name).join(", ")} ")
+
+      marks = read_marks(screen, "After")
+      expect marks == marks_between(now, shown)
+
+      marks_seen.add(marks.join(""))
+    }
+  }
+
+  expect marks_seen.contains("+") and marks_seen.contains("*")
+}
+
+test "a hint that's closed changes nothing" {
+  var app = with_wrong_fitting()
+  before = app
+  _ = type_keys(edit app, "h")
+  _ = type_keys(edit app, each(screens.escape, "h", "q"))
+  expect app.dialog is :closed and app.game == before.game and app.fitting == before.fitting
+}
+
+test "a hint that needs no garment can be laid down whichever one is taken" {
+  var app = screens.app_owning(
+    "red Tudor hat, red Deco coat",
+    "red Greek coat, gold Greek shoes, blue Greek hat",
+  )
+  screen = type_keys(edit app, "h", each(windows))
+  :hint(hint) = app.dialog else panic("there's no hint")
+  expect read_cast(screen, "After") == cast_rows(samples.crown, hint.plan)
+
+  _ = type_keys(edit app, "\r{each(1..4)}")
+  expect app.wardrobe().fault(hint.plan) is none
+}
+
+test "the computer's rearrangement is shown and marked before it's laid down" {
+  var app = screens.started(1, :apprentice)
+  while not app.game.is_over() {
+    _ = type_keys(edit app, "123\r")
+    now = cast_rows(app.wardrobe().play, app.wardrobe().plan)
+    screen = type_keys(edit app, " ")
+    _ = type_keys(edit app, " ")
+
+    shown = read_cast(screen, "Owls")
+    expect shown == cast_rows(app.game.wardrobes[1].play, app.game.wardrobes[1].plan)
+    expect read_marks(screen, "Owls") == marks_between(now, shown)
+  }
+}

@@ -1,7 +1,9 @@
 // These read the whole screen, so they also see which company's things the view passes in.
 import ./app { App }
 import ./games { company_names }
-import ./screens { cast_rows, down, read_cast, screen_of, started, turns, type_keys, windows }
+import ./screens {
+  cast_rows, down, read_cast, read_rack, screen_of, started, turns, type_keys, windows,
+}
 import ./samples
 
 test "the scene chart has each role's dots beside its name" {
@@ -36,4 +38,73 @@ test "on every turn, the cast is that company's, and Tab shows the other's" {
         == cast_rows(wardrobe.play, wardrobe.plan)
     }
   }
+}
+
+test "on every turn, each company's grid has its own garments, and its lights its own roles" {
+  window = each(windows)
+  for app in turns(1, they_dress: each(true, false)) {
+    screen = screen_of(app, window)
+    for seat, wardrobe in app.game.wardrobes {
+      company = company_names[seat]
+      expect screens.read_grid(screen, company).sorted()
+        == wardrobe.garments.map(garment => garment.name()).sorted()
+
+      dressed = cast_rows(wardrobe.play, wardrobe.plan).count(row => row.status != "")
+      lights = "●".repeat(dressed) + "○".repeat(6 - dressed)
+      expect screen.contains("{company} {lights} {wardrobe.play.script.title}")
+    }
+  }
+}
+
+test "on every turn, the rack has each garment in its place, and numbers those on offer" {
+  window = each(windows)
+  for app in turns(1, they_dress: false) {
+    screen = screen_of(app, window)
+    sections = read_rack(screen)
+    expect sections.map(section => section.facing) == ["Larks", "", "", "Owls", "", ""]
+    expect screen.contains(" {app.game.rack.trunk_size()} in the trunk")
+    for place, section in sections {
+      hung = [0, 1, 2].map(hook => app.game.rack.garment_at(place, hook)?.name() else "")
+      expect section.garments == hung
+
+      keys = [1, 2, 3].filter(key => hung[key - 1] != "").map(key => "{key}").join("")
+      expect section.keys == if section.facing == company_names[app.game.turn] { keys } else { "" }
+    }
+  }
+}
+
+test "a tag is on the section that its key then brings to the other company" {
+  window = each(windows)
+  var shared_tags = 0
+  for app in [0, 1, 2].flat_map(seed => turns(seed, they_dress: false)) {
+    if app.game.is_over() { continue }
+    other = company_names[1 - app.game.turn]
+    sections = read_rack(screen_of(app, window))
+    expect sections.all(section => section.tag == "" or section.tag.ends_with(" → {other}"))
+    shared_tags += sections.count(section => section.tag.cut(' ').0.size > 1)
+
+    for key in 1..=3 {
+      tagged = sections.filter(section => section.tag.contains("{key}"))
+      var next = copy app
+      screen = type_keys(edit next, "{key}\r", window)
+
+      // The hook was empty, or had the last garment.
+      if next.game.turn == app.game.turn {
+        expect tagged.is_empty()
+        continue
+      }
+
+      // A section is as it was when it arrives, but for the hook that the garment was taken from.
+      expect tagged.size == 1
+      arrived = read_rack(screen)[3 * next.game.turn]
+      expect arrived.facing == other and [1, 2, 3].all(hook => {
+        arrived.garments[hook - 1] == tagged[0].garments[hook - 1]
+          or hook == key and tagged[0].keys != ""
+      })
+
+      expect arrived.garments.any(name => name != "")
+    }
+  }
+
+  expect shared_tags > 0
 }

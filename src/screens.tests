@@ -138,3 +138,48 @@ pub fn read_marks(screen: Str, heading: Str) -> List<Text> {
       .join("")
   )
 }
+
+// One section of the rack. `keys` has the numbers beside its hooks, and `tag` is as in "12 → Owls".
+pub data Section { garments: List<Text>, keys: Text, tag: Text, facing: Text }
+
+// Reads the six sections, from the one at the bottom in the middle, the way that the arrows point.
+pub fn read_rack(screen: Str) -> List<Section> {
+  lines = screen.lines()
+  (top, bottom) = (row_of(screen, "╭"), row_of(screen, "╰"))
+  left = column_of(lines[top], "╭")
+  [(1, bottom), (2, bottom), (2, top), (1, top), (0, top), (0, bottom)].map(((across, rail)) => {
+    column = left + 4 + 26 * across
+    hooks = if rail == top { lines[top + 1..top + 4] } else { lines[bottom - 3..bottom] }
+    (before_arrow, after_arrow) = cell(lines[rail], column, 26).cut_text(" → ")
+    Section {
+      garments: hooks.map(line => cell(line, column, 20)),
+      keys: hooks.map(line => cell(line, column - 2, 1)).join(""),
+      tag: after_arrow.map(rest => "{before_arrow.cut_last(' ').1 else ""} → {rest.cut(' ').0}")
+        else "",
+      facing: cell(lines[rail], column - 5, 20)
+          .strip_prefix("facing the ")
+          .map(rest => "{rest.cut(' ').0}")
+        else "",
+    }
+  })
+}
+
+// Returns the names of the garments in the grid that has this company's name over it.
+pub fn read_grid(screen: Str, company: Str) -> List<Text> {
+  lines = screen.lines()
+  heading = "{company.pad_end(8)}Greek"
+  top = row_of(screen, heading)
+  left = column_of(lines[top], heading)
+  titles = cell(lines[top], left, 38)
+  var names = List<Text>()
+  for line in lines[top + 1..top + 5] {
+    for period in ["Greek", "Tudor", "Rococo", "Deco"] {
+      letters = cell(line, left + column_of(titles, period), 3)
+      for (letter, kind) in [("H", "hat"), ("C", "coat"), ("S", "shoes")] {
+        if letters.contains(letter) { names.push("{cell(line, left, 7)} {period} {kind}") }
+      }
+    }
+  }
+
+  names
+}

@@ -68,6 +68,8 @@ pub fn Game.draft(edit self, hook: Hook) -> Garment? {
     @rack.turned == ((old @rack).turned + hook + 1) % racks.section_count
   }
 
+  claim if result is not none { @rack.is_after_draft(old @rack, @turn, hook) }
+  claim @wardrobes[@turn].play == (old @wardrobes)[@turn].play
   claim @turn == old @turn and @wardrobes[@turn].plan == (old @wardrobes)[@turn].plan
   claim @wardrobes[opposite(@turn)] == (old @wardrobes)[opposite(@turn)]
 

@@ -1,7 +1,9 @@
 // Searches for the rearrangement that dresses the most roles.
-import ./garments { Costume, Garment, Kind }
+part dresser_proof
+
+import ./garments { Costume, Garment, Kind, is_matching }
 import ./plays { Role, calls_for, cast_size }
-import ./wardrobes { Plan, Wardrobe, finished_roles, is_finished }
+import ./wardrobes { Plan, Wardrobe, finished_roles, is_finished, is_valid }
 
 // A set of garments, with one bit for each card.
 type Cards = u64
@@ -11,30 +13,60 @@ fn bit(garment: Garment) -> Cards {
 }
 
 type Outfit { costume: Costume, cards: Cards }
+  claim @cards == cards_of(@costume)
 
 // Returns every finished costume for this role, starting with those most like its present one.
 fn outfits(wardrobe: Wardrobe, role: Role) -> List<Outfit> {
+  claim every costume: Costume { lists(result, costume) == is_outfit(wardrobe, role, costume) }
+
   var found: List<Outfit> = [Outfit { costume: Costume {}, cards: 0 }]
-  for kind in Kind.all {
-    if not calls_for(role, kind) { continue }
-    var longer = List<Outfit>()
-    for garment in wardrobe.garments {
-      if garment.kind != kind { continue }
-      for outfit in found {
-        var costume = outfit.costume
-        costume.set(kind, garment.look)
-        if costume.matches() {
-          longer.push(Outfit { costume, cards: outfit.cards | bit(garment) })
-        }
-      }
+  for done, kind in Kind.all {
+    invariant every costume: Costume {
+      lists(found, costume) == is_outfit_up_to(wardrobe, role, costume, done)
     }
 
-    found = longer
+    prove every costume: Costume { is_next_step(wardrobe, role, costume, kind) } by {
+      next_step(wardrobe, role, costume, kind)
+    }
+
+    if calls_for(role, kind) { found = with_one_more(found, wardrobe.garments, kind) }
   }
 
   worn = wardrobe.plan[role]
   found.sort_by_int(outfit => Kind.all.count(kind => outfit.costume.look(kind) != worn.look(kind)))
   found
+}
+
+// Returns each matching way to add a garment of this kind to one of `shorter`.
+fn with_one_more(shorter: [Outfit], owned: [Garment], kind: Kind) -> List<Outfit> {
+  proved require every outfit in shorter { outfit.costume.look(kind) is none }
+  claim every costume: Costume {
+    lists(result, costume) == is_made_from(shorter, owned, kind, costume)
+  }
+
+  var longer = List<Outfit>()
+  for garments_done, garment in owned {
+    invariant every costume: Costume {
+      lists(longer, costume) == is_made_from(shorter, owned[..garments_done], kind, costume)
+    }
+
+    if garment.kind != kind { continue }
+    for outfits_done, outfit in shorter {
+      invariant every costume: Costume {
+        lists(longer, costume)
+          == (is_made_from(shorter, owned[..garments_done], kind, costume)
+            or is_made_from(shorter[..outfits_done], [garment], kind, costume))
+      }
+
+      var costume = outfit.costume
+      costume.set(kind, garment.look)
+      if costume.matches() {
+        longer.push(Outfit { costume, cards: outfit.cards | bit(garment) })
+      }
+    }
+  }
+
+  longer
 }
 
 type Part { role: Role, outfits: List<Outfit>, must_be_dressed: Bool, meets: List<Role> }

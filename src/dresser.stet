@@ -2,8 +2,10 @@
 part dresser_proof
 
 import ./garments { Costume, Garment, Kind, is_matching }
-import ./plays { Role, calls_for, cast_size }
-import ./wardrobes { Plan, Wardrobe, finished_roles, is_finished, is_valid }
+import ./plays { Play, Role, calls_for, cast_size }
+import ./wardrobes {
+  Plan, Wardrobe, dressed_count, finished_roles, has_no_clash, is_finished, is_valid,
+}
 
 // A set of garments, with one bit for each card.
 type Cards = u64
@@ -76,9 +78,20 @@ type Casting { costumes: [Costume?; cast_size] = [none; cast_size], dressed: Int
 
 // Tries each way to dress `parts` on top of `so_far`, and keeps any that beats `best`. `taken` has
 // the garments that each role can't wear, because someone that it meets has them.
-fn search(parts: [Part], so_far: Casting, taken: [Cards; cast_size], edit best: Casting) {
+fn search(
+  wardrobe: ProofOnly<Wardrobe>,
+  parts: [Part],
+  so_far: Casting,
+  taken: [Cards; cast_size],
+  edit best: Casting,
+) {
+  proved require is_under_way(wardrobe, parts, so_far, taken)
+  claim is_kept_or_better(wardrobe, best, old best)
+  claim is_limit(wardrobe, parts, so_far, best.dressed)
+
   var at_most = so_far.dressed
   for part in parts {
+    proof has_free_outfit(wardrobe, part, so_far, taken)
     if part.outfits.any(outfit => (outfit.cards & taken[part.role]) == 0) {
       at_most += 1
     } else if part.must_be_dressed {
@@ -86,6 +99,7 @@ fn search(parts: [Part], so_far: Casting, taken: [Cards; cast_size], edit best: 
     }
   }
 
+  prove is_limit(wardrobe, parts, so_far, at_most)
   if at_most <= best.dressed { return }
   if parts.is_empty() {
     best = so_far
@@ -93,22 +107,62 @@ fn search(parts: [Part], so_far: Casting, taken: [Cards; cast_size], edit best: 
   }
 
   part = parts[0]
-  for outfit in part.outfits {
-    if (outfit.cards & taken[part.role]) != 0 { continue }
+  for tried, outfit in part.outfits {
+    spec limit = best.dressed
+    if (outfit.cards & taken[part.role]) != 0 {
+      proof passes_over(wardrobe, parts, so_far, taken, tried, limit)
+      continue
+    }
+
     var next = so_far, next_taken = taken
     next.costumes[part.role] = outfit.costume
     next.dressed += 1
-    for other in part.meets { next_taken[other] |= outfit.cards }
-    search(parts[1..], next, next_taken, edit best)
+    for told, other in part.meets {
+      invariant every role: Role {
+        next_taken[role]
+          == if part.meets[..told].has(role) { taken[role] | outfit.cards } else { taken[role] }
+      }
+
+      next_taken[other] |= outfit.cards
+    }
+
+    proof goes_on_dressed(wardrobe, parts, so_far, taken, outfit, next_taken)
+    search(wardrobe, parts[1..], next, next_taken, edit best)
+    proof has_tried(wardrobe, parts, so_far, tried, limit, best.dressed)
     if best.dressed == at_most { return }
   }
 
-  if not part.must_be_dressed { search(parts[1..], so_far, taken, edit best) }
+  spec limit = best.dressed
+  if not part.must_be_dressed { search(wardrobe, parts[1..], so_far, taken, edit best) }
+
+  proof has_tried_all(wardrobe, parts, so_far, limit, best.dressed)
 }
 
 // Returns a plan that dresses as many roles as any rearrangement could. If that can be done without
-// changing a finished costume, none is changed.
+// changing a finished costume, none is changed, which is only tested.
 pub fn fullest_plan(wardrobe: Wardrobe) -> Plan {
+  claim wardrobe.allows(result)
+  claim every plan: Plan {
+    if wardrobe.allows(plan) { dressed_count(plan) <= dressed_count(result) }
+  }
+
+  claim result == wardrobe.plan or dressed_count(result) > dressed_count(wardrobe.plan)
+
+  parts = parts_of(wardrobe)
+  var best = Casting { dressed: finished_roles(wardrobe.plan).size }
+  search(proof_only(wardrobe), parts, Casting {}, [0; cast_size], edit best)
+  fullest = laid_over(wardrobe, best)
+  proof counts_roles(fullest, best)
+  fullest
+}
+
+// Finished costumes go first, so that they're the last to be reconsidered.
+fn parts_of(wardrobe: Wardrobe) -> List<Part> {
+  claim result.size == cast_size
+  claim every part in result { is_part_of(wardrobe, part) }
+  claim every role: Role { times_listed(result, role) == 1 }
+  claim every plan: Plan { dressed_among(result, plan) == dressed_count(plan) }
+
   var parts = plays.roles.map(role => Part {
     role,
     outfits: outfits(wardrobe, role),
@@ -116,23 +170,63 @@ pub fn fullest_plan(wardrobe: Wardrobe) -> Plan {
     meets: plays.roles.filter(other => wardrobe.play.meets(role, other)),
   })
 
-  // Finished costumes go first, so that they're the last to be reconsidered.
+  spec in_order = parts
+  prove every at in 0..cast_size { in_order[at].role == at }
   parts.sort_by(part => not part.must_be_dressed)
-  var best = Casting { dressed: finished_roles(wardrobe.plan).size }
-  search(parts, Casting {}, [0; cast_size], edit best)
+  prove every plan: Plan { dressed_among(parts, plan) == dressed_count(plan) } by {
+    prove dressed_among(in_order, plan) == dressed_count(plan)
+  }
 
-  // Unfinished costumes keep whatever isn't needed elsewhere.
+  parts
+}
+
+// Puts these costumes on. Unfinished costumes keep whatever isn't needed elsewhere.
+fn laid_over(wardrobe: Wardrobe, casting: Casting) -> Plan {
+  proved require is_sound(wardrobe, casting.costumes)
+  claim has_no_clash(wardrobe.play, result)
+  claim every role: Role { is_valid(wardrobe.garments, role, result[role]) }
+  claim every role: Role {
+    if casting.costumes[role] is not none { is_finished(result, role) }
+  }
+
+  claim if casting.costumes == [none; cast_size] { result == wardrobe.plan }
+
   var plan = wardrobe.plan
-  for role in plays.roles {
-    costume = best.costumes[role] else continue
-    for kind in Kind.all {
-      if costume.garment(kind) is some(garment) {
-        wardrobes.put_on(wardrobe.play, edit plan, role, garment)
+  for role in 0..cast_size {
+    invariant every one: Role {
+      if one < role and casting.costumes[one] is some(given) {
+        plan[one] == given
+      } else {
+        is_within(plan[one], wardrobe.plan[one])
       }
     }
+
+    costume = casting.costumes[role] else continue
+    proof has_only_pieces_called_for(wardrobe.garments, role, wardrobe.plan[role])
+    dress(wardrobe.play, edit plan, role, costume)
   }
 
   plan
+}
+
+fn dress(play: Play, edit plan: Plan, role: Role, costume: Costume) {
+  claim if has_no_clash(play, old plan) { has_no_clash(play, plan) }
+  claim every kind: Kind {
+    plan[role].look(kind) == (costume.look(kind) else (old plan)[role].look(kind))
+  }
+
+  claim every other: Role {
+    if other != role {
+      is_within(plan[other], (old plan)[other])
+        and if not play.meets(role, other) or is_apart(costume, (old plan)[other]) {
+          plan[other] == (old plan)[other]
+        }
+    }
+  }
+
+  for kind in Kind.all {
+    if costume.garment(kind) is some(garment) { wardrobes.put_on(play, edit plan, role, garment) }
+  }
 }
 
 pub fn most_dressed(wardrobe: Wardrobe) -> Size { finished_roles(fullest_plan(wardrobe)).size }

@@ -151,9 +151,6 @@ pub fn Rack.draft(edit self, seat: Seat, hook: Hook) -> Garment? {
   }
 
   prove @is_bare() == (old self).would_send_nothing(seat, hook, turns)
-  prove if @is_bare() {
-    every passed in 1..9 { (old self).would_send_nothing(seat, hook, passed) }
-  }
 
   garment
 }

@@ -45,7 +45,12 @@ pub fn is_finished(plan: Plan, role: Role) -> Bool {
   Kind.all.all(kind => not calls_for(role, kind) or plan[role].look(kind) is not none)
 }
 
+pub spec fn dressed_count(plan: Plan) -> Int { plays.roles.count(role => is_finished(plan, role)) }
+
 pub fn finished_roles(plan: Plan) -> List<Role> {
+  claim result.size == dressed_count(plan)
+  claim every role: Role { result.has(role) == is_finished(plan, role) }
+
   plays.roles.filter(role => is_finished(plan, role))
 }
 
@@ -136,7 +141,35 @@ pub fn put_on(play: Play, edit plan: Plan, role: Role, garment: Garment) {
   claim plan[role].has(garment)
   claim if has_no_clash(play, old plan) { has_no_clash(play, plan) }
 
+  // Nothing else changes.
+  claim every one: Role {
+    every kind: Kind {
+      plan[one].look(kind)
+        == if kind == garment.kind and one == role {
+          some(garment.look)
+        } else if kind == garment.kind and play.meets(role, one) and (old plan)[one].has(garment) {
+          none
+        } else {
+          (old plan)[one].look(kind)
+        }
+    }
+  }
+
   for other in 0..cast_size {
+    invariant every one: Role {
+      every kind: Kind {
+        plan[one].look(kind)
+          == if one < other
+              and kind == garment.kind
+              and play.meets(role, one)
+              and (old plan)[one].has(garment) {
+                none
+              } else {
+                (old plan)[one].look(kind)
+              }
+      }
+    }
+
     invariant every one in 0..cast_size {
       every worn: Garment {
         if plan[one].has(worn) { (old plan)[one].has(worn) }

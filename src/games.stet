@@ -69,6 +69,12 @@ pub fn Game.draft(edit self, hook: Hook) -> Garment? {
   }
 
   claim if result is not none { @rack.is_after_draft(old @rack, @turn, hook) }
+  claim if result is some(garment) {
+    every plan: Plan {
+      @wardrobes[@turn].allows(plan) == (old @wardrobes)[@turn].allows_with(garment, plan)
+    }
+  }
+
   claim @wardrobes[@turn].play == (old @wardrobes)[@turn].play
   claim @turn == old @turn and @wardrobes[@turn].plan == (old @wardrobes)[@turn].plan
   claim @wardrobes[opposite(@turn)] == (old @wardrobes)[opposite(@turn)]

@@ -1,9 +1,11 @@
-// Hints. The search proposes a plan, and it's checked against the rules before anyone sees it.
+// Hints. Each is the fullest plan that a company could lay down on its turn.
+import arrays
 import ./dresser
 import ./games { Game }
 import ./garments { Garment }
+import ./plays { Role }
 import ./racks { Hook, hook_count }
-import ./wardrobes { Plan, finished_roles, is_finished }
+import ./wardrobes { Plan, Wardrobe, dressed_count, finished_roles, is_finished }
 
 pub data Pick { hook: Hook, garment: Garment }
 
@@ -13,11 +15,36 @@ pub data Hint { pick: Pick?, plan: Plan }
 // Returns how to dress the most roles on this turn, or none if no more can be dressed. A garment on
 // the rack is named only if fewer could be dressed without it.
 pub fn find(game: Game) -> Hint? {
+  claim never panics except ["deep recursion"]
+  claim terminates
   claim if result is some(hint) { is_true(game, hint) }
+
+  // No move dresses more than the hint does, and there's a hint whenever a move dresses anyone new.
+  claim is_most(game, hook_count, dressed_count(result?.plan else game.wardrobes[game.turn].plan))
+
+  // A garment is named only if it's needed. Otherwise the plan stands whichever one is taken.
+  claim if result is some(hint) {
+    if hint.pick is none {
+      every garment: Garment { game.wardrobes[game.turn].allows_with(garment, hint.plan) }
+    } else {
+      is_most(game, 0, dressed_count(hint.plan) - 1)
+    }
+  }
 
   wardrobe = game.wardrobes[game.turn]
   var hint = Hint { pick: none, plan: dresser.fullest_plan(wardrobe) }
+  spec own_plan = hint.plan
   for hook in 0..hook_count {
+    invariant is_most(game, hook, dressed_count(hint.plan))
+    invariant if hint.pick is some(pick) {
+      game.phase is :drafting
+        and game.rack.offer(game.turn, pick.hook) == pick.garment
+        and wardrobe.allows_with(pick.garment, hint.plan)
+        and dressed_count(hint.plan) > dressed_count(own_plan)
+    } else {
+      hint.plan == own_plan
+    }
+
     var after = game
     garment = after.draft(hook) else continue
     plan = dresser.fullest_plan(after.wardrobes[game.turn])
@@ -26,14 +53,39 @@ pub fn find(game: Game) -> Hint? {
     }
   }
 
+  prove wardrobe.allows(wardrobe.plan)
   if hint.plan == wardrobe.plan { return none }
-  if not is_true(game, hint) { panic("the search proposed a plan that doesn't work") }
+  prove if hint.pick is some(pick) { is_worn(pick.garment, hint.plan) } by {
+    if hint.pick is some(pick) { is_worn_or_spare(wardrobe, pick.garment, hint.plan) }
+  }
+
   hint
 }
 
+// No plan that would stand dresses more than `limit`, whether it uses only the company's own
+// garments or one from the first few hooks as well.
+spec fn is_most(game: Game, hooks: Int, limit: Int) -> Bool {
+  wardrobe = game.wardrobes[game.turn]
+  (every plan: Plan {
+    if wardrobe.allows(plan) { dressed_count(plan) <= limit }
+  })
+    and every hook: Hook {
+      if hook < hooks
+          and game.phase is :drafting
+          and game.rack.offer(game.turn, hook) is some(garment) {
+        every plan: Plan {
+          if wardrobe.allows_with(garment, plan) { dressed_count(plan) <= limit }
+        }
+      }
+    }
+}
+
 // Returns whether the hint's garment is there to take and is used in a finished costume, and its
-// plan then stands and dresses someone new.
+// plan then stands and dresses someone new. Only `find`'s claim and the tests call this.
 fn is_true(game: Game, hint: Hint) -> Bool {
+  claim never panics
+  claim terminates
+
   var after = game
   if hint.pick is some(pick) {
     if after.draft(pick.hook) != some(pick.garment) { return false }
@@ -43,4 +95,27 @@ fn is_true(game: Game, hint: Hint) -> Bool {
   wardrobe = after.wardrobes[after.turn]
   wardrobe.fault(hint.plan) is none
     and finished_roles(hint.plan).size > finished_roles(wardrobe.plan).size
+}
+
+spec fn is_worn(garment: Garment, plan: Plan) -> Bool {
+  any role: Role { is_finished(plan, role) and plan[role].has(garment) }
+}
+
+spec fn finished_only(plan: Plan) -> Plan {
+  arrays.map(plays.roles, role => if is_finished(plan, role) {
+    plan[role]
+  } else {
+    garments.Costume {}
+  })
+}
+
+// A garment that's in no finished costume can be done without.
+proof fn is_worn_or_spare(wardrobe: Wardrobe, garment: Garment, plan: Plan) {
+  require wardrobe.allows_with(garment, plan)
+  claim is_worn(garment, plan) or wardrobe.allows(finished_only(plan))
+  claim dressed_count(finished_only(plan)) == dressed_count(plan)
+
+  prove every role: Role {
+    is_finished(finished_only(plan), role) == is_finished(plan, role)
+  }
 }

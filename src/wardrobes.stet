@@ -77,6 +77,14 @@ pub spec fn Wardrobe.allows(self, plan: Plan) -> Bool {
   }
 }
 
+// The same, once the company has one more garment.
+pub spec fn Wardrobe.allows_with(self, extra: Garment, plan: Plan) -> Bool {
+  has_no_clash(@play, plan) and every role in 0..cast_size {
+    is_valid(@garments + [extra], role, plan[role])
+      and if is_finished(@plan, role) { is_finished(plan, role) }
+  }
+}
+
 // Returns the first thing that's wrong with putting this plan in place of the one that's laid down.
 pub fn Wardrobe.fault(self, plan: Plan) -> Fault? {
   claim (result is none) == @allows(plan)

@@ -27,6 +27,12 @@ pub type Game {
       == every role in 0..cast_size { is_finished(@wardrobes[seat].plan, role) }
   }
 
+  // No garment is worn in both plays.
+  claim every garment: Garment {
+    not (@wardrobes[0].plan.any(costume => costume.has(garment))
+      and @wardrobes[1].plan.any(costume => costume.has(garment)))
+  }
+
   claim if @phase is :drafting { @rack.has_offer(@turn) }
   claim if @phase is :dressing { @rack.is_bare() or @rack.has_offer(opposite(@turn)) }
   claim if @phase is :drawn { @rack.is_bare() }
@@ -43,6 +49,10 @@ pub fn Game.deal(edit rng: random.Rng, first: Seat) -> Game {
 pub fn Game.new(bill: [Play; 2], stock: [Garment], first: Seat) -> Game {
   proved require stock.size == garments.deck_size
   proved require every garment: Garment { stock.count(card => card == garment) == 1 }
+  claim result.turn == first and result.phase is :drafting
+  claim every seat in 0..2 {
+    result.wardrobes[seat].play == bill[seat] and result.wardrobes[seat].garments.is_empty()
+  }
 
   Game {
     rack: Rack.new(stock),
@@ -96,7 +106,17 @@ pub fn Game.lay_down(edit self, plan: Plan) {
     @phase is not :dressing and (@turn == old @turn) == @is_over()
   }
 
+  // The game is drawn only when nobody has won and there's nothing left to take.
+  claim if succeeds {
+    (@phase is :drawn) == (@rack.is_bare() and wardrobes.dressed_count(plan) < cast_size)
+  }
+
   claim @rack == old @rack
+  claim every seat in 0..2 {
+    @wardrobes[seat].garments == (old @wardrobes)[seat].garments
+      and @wardrobes[seat].play == (old @wardrobes)[seat].play
+  }
+
   claim @wardrobes[opposite(old @turn)] == (old @wardrobes)[opposite(old @turn)]
 
   @wardrobes[@turn].rearrange(plan)

@@ -108,3 +108,36 @@ test "a tag is on the section that its key then brings to the other company" {
 
   expect shared_tags > 0
 }
+
+test "the arrows move the cursor and wrap around, and Space dresses the blank that's lit" {
+  var app = screens.app_owning("red Tudor coat, red Deco shoes", "red Greek hat")
+  (keys, role, kind) = each(
+    ("", 0, Kind.hat),
+    (screens.up, 5, Kind.hat),
+    (screens.left, 0, Kind.shoes),
+    ("{down}{screens.right}", 1, Kind.coat),
+    ("{down.repeat(8)}{screens.right.repeat(5)}", 2, Kind.shoes),
+  )
+  screen = type_keys(edit app, "1{keys}")
+  top = screens.row_of(screen, "scene 1")
+  column = screens.column_of(screen.lines()[top], kind.name)
+  expect screens.highlight(app) == (top + 1 + role, column, "____________")
+
+  _ = type_keys(edit app, "  ")
+  expect app.fitting[role].look(kind) is not none
+}
+
+test "a color's name is always in the same shade, which no other color has" {
+  var app = turns(1, they_dress: true).last() else panic("a game has turns")
+  _ = type_keys(edit app, each("", "p"))
+  runs = screens.frame_of(app).runs().flat_map(row => row)
+  shades = Color.all.map(color => {
+    named = runs.filter(
+      run => Period.all.any(period => run.text.starts_with("{color.name} {period.title}"))
+    )
+    expect not named.is_empty() and named.all(run => run.style.color == named[0].style.color)
+    named[0].style.color
+  })
+
+  expect shades.all(shade => shades.count(other => other == shade) == 1)
+}

@@ -106,3 +106,38 @@ test "the computer's rearrangement is shown and marked before it's laid down" {
     expect read_marks(screen, "Owls") == marks_between(now, shown)
   }
 }
+
+test "the picker's numbers and highlight say which garment a key puts on, even when it has scrolled" {
+  hats = garments.deck()[..16].list()
+  var app = App { ..screens.started(1), game: samples.game_owning(hats[..15], hats[15..]) }
+  steps = each(0, 5, 13, 15)
+  screen = type_keys(edit app, "1 {screens.down.repeat(steps)}")
+  expect screens.highlight(app).2 == hats[steps].name()
+
+  var chosen = copy app
+  chosen.press(:enter)
+  expect chosen.fitting[queen].hat == hats[steps].look
+
+  for number in max(steps - 10, 1)..=9 {
+    chosen = copy app
+    _ = type_keys(edit chosen, "{number}")
+    hat = chosen.fitting[queen].garment(:hat) else panic("{number} put nothing on")
+    expect screen.contains("│ {number} {hat.name()}")
+  }
+}
+
+test "the picker warns of just the garments that wouldn't match" {
+  var app = screens.app_owning("red Deco coat, blue Deco hat, blue Greek hat", "red Tudor hat")
+  _ = type_keys(edit app, "1")
+  app.fitting[queen] = costume_of("red Deco coat")
+  warned = type_keys(edit app, " ").lines().filter(line => line.contains("mismatch"))
+  expect warned.size == 1 and warned[0].contains("blue Greek hat")
+}
+
+test "a fitting that fills the blanks but couldn't be laid down still gets a hint" {
+  var app = with_wrong_fitting()
+  app.fitting[queen] = garments.Costume {}
+  app.fitting[fool] = costume_of("red Tudor hat, gold Tudor shoes")
+  app.fitting[usurper] = garments.Costume {}
+  expect type_keys(edit app, "h").contains("Newly dressed: Herald, Fool")
+}

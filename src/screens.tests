@@ -2,6 +2,7 @@
 // no help from the code that draws it.
 import random
 import extra/term_ui as ui
+import extra/tui
 import ./app { App }
 import ./dresser
 import ./garments { Kind }
@@ -13,6 +14,7 @@ import ./wardrobes { Plan }
 
 pub const up = "\x1b[A"
 pub const down = "\x1b[B"
+pub const left = "\x1b[D"
 pub const right = "\x1b[C"
 pub const escape = "\x1b"
 
@@ -59,9 +61,24 @@ pub fn type_keys(edit app: App, keys: Str, size: (Int, Int) = (80, 24)) -> Text 
   render(edit session, edit app)
 }
 
-pub fn screen_of(take app: App, size: (Int, Int) = (80, 24)) -> Text {
+pub fn frame_of(take app: App, size: (Int, Int) = (80, 24)) -> tui.Frame {
   var shown = app, session = ui.Session.new(size)
-  render(edit session, edit shown)
+  session.render((edit provider) => with ui.View = edit provider { view.show(edit shown) })
+}
+
+pub fn screen_of(app: App, size: (Int, Int) = (80, 24)) -> Text { frame_of(app, size).text() }
+
+// Returns the row, the column and the text of the first thing that's in reverse video.
+pub fn highlight(app: App) -> (Int, Int, Text) {
+  for row, runs in frame_of(app).runs() {
+    var column = 0
+    for run in runs {
+      if run.style.reverse { return (row, column, "{run.text.trim()}") }
+      column += run.text.char_count()
+    }
+  }
+
+  panic("nothing is highlighted")
 }
 
 // Returns the column where this text starts.
@@ -146,9 +163,9 @@ pub data Section { garments: List<Text>, keys: Text, tag: Text, facing: Text }
 pub fn read_rack(screen: Str) -> List<Section> {
   lines = screen.lines()
   (top, bottom) = (row_of(screen, "╭"), row_of(screen, "╰"))
-  left = column_of(lines[top], "╭")
+  edge = column_of(lines[top], "╭")
   [(1, bottom), (2, bottom), (2, top), (1, top), (0, top), (0, bottom)].map(((across, rail)) => {
-    column = left + 4 + 26 * across
+    column = edge + 4 + 26 * across
     hooks = if rail == top { lines[top + 1..top + 4] } else { lines[bottom - 3..bottom] }
     (before_arrow, after_arrow) = cell(lines[rail], column, 26).cut_text(" → ")
     Section {
@@ -169,14 +186,14 @@ pub fn read_grid(screen: Str, company: Str) -> List<Text> {
   lines = screen.lines()
   heading = "{company.pad_end(8)}Greek"
   top = row_of(screen, heading)
-  left = column_of(lines[top], heading)
-  titles = cell(lines[top], left, 38)
+  edge = column_of(lines[top], heading)
+  titles = cell(lines[top], edge, 38)
   var names = List<Text>()
   for line in lines[top + 1..top + 5] {
     for period in ["Greek", "Tudor", "Rococo", "Deco"] {
-      letters = cell(line, left + column_of(titles, period), 3)
+      letters = cell(line, edge + column_of(titles, period), 3)
       for (letter, kind) in [("H", "hat"), ("C", "coat"), ("S", "shoes")] {
-        if letters.contains(letter) { names.push("{cell(line, left, 7)} {period} {kind}") }
+        if letters.contains(letter) { names.push("{cell(line, edge, 7)} {period} {kind}") }
       }
     }
   }

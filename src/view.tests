@@ -267,3 +267,19 @@ test "a player who looks at their own cast during the computer's turn still sees
   app.step_computer()
   expect type_keys(edit app, "").contains("Larks  scene")
 }
+
+test "x takes off just the piece at the cursor" {
+  var app = with_queen_fitted()
+  (app.role, app.kind) = (queen, :coat)
+  expect type_keys(edit app, "x").contains("The Queen takes off the red Deco coat.")
+  expect app.fitting[queen] == costume_of("red Tudor hat, red Greek shoes")
+}
+
+test "a turn's summary has the garment that was taken, and only the roles that are new" {
+  var app = with_queen_fitted()
+  expect type_keys(edit app, "\r")
+    .contains("The Larks took the red Greek shoes and dressed 1 more.")
+  _ = type_keys(edit app, "1\r")
+  garment = app.game.rack.offer(0, 0) else panic("the trunk hasn't run out")
+  expect type_keys(edit app, "1\r").contains("The Larks took the {garment.name()}. Owls to play.")
+}

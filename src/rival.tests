@@ -1,6 +1,7 @@
 import random
 import ./racks { Seat }
 import ./samples { card, cards, crown, game_owning }
+import ./screens
 
 // Returns the game at its end. The first skill is seat 0's.
 fn play_out(seed: Int, skills: [Skill; 2], first: Seat) -> Game {
@@ -43,4 +44,54 @@ test "a master's choice doesn't depend on the order of the trunk" {
   }
 
   expect [0, 1, 2].all(hook => score(game, hook, :master) == score(twin, hook, :master))
+}
+
+fn would_win(wardrobe: Wardrobe, garment: Garment) -> Bool {
+  var larger = copy wardrobe
+  larger.add(garment)
+  most_dressed(larger) == 6
+}
+
+// Returns whether this hook would send the other company a winning garment that's in sight now.
+fn gives_away_win(game: Game, hook: Hook) -> Bool {
+  var after = copy game
+  _ = after.draft(hook)
+  [0, 1, 2]
+    .filter_map(offered => after.rack.offer(1 - game.turn, offered))
+    .any(garment => game.rack.shows(garment) and would_win(game.wardrobes[1 - game.turn], garment))
+}
+
+test "the computer never misses a win, and a master gives one away only if every hook would" {
+  set_time_limit(120s)
+  skill = each(Skill.all)
+  var dodges = 0
+  for seed in 0..20 {
+    for app in screens.turns(seed, they_dress: true) {
+      game = app.game
+      if game.is_over() { continue }
+      hooks = [0, 1, 2].filter(hook => game.rack.offer(game.turn, hook) is not none)
+      winning = hooks.filter(hook => {
+        game.rack.offer(game.turn, hook) is some(garment) and would_win(app.wardrobe(), garment)
+      })
+
+      safe = hooks.filter(hook => not gives_away_win(game, hook))
+      if not winning.is_empty() {
+        expect winning.has(choose(game, skill))
+      } else if skill is :master and 0 < safe.size < hooks.size {
+        expect safe.has(choose(game, skill))
+        dodges += 1
+      }
+    }
+  }
+
+  expect skill is :apprentice or dodges > 0
+}
+
+test "the computer takes from a hook that has a garment, down to the last one" {
+  set_time_limit(120s)
+  skill = each(Skill.all)
+  for app in screens.turns(1, they_dress: false) {
+    if app.game.is_over() { continue }
+    expect app.game.rack.offer(app.game.turn, choose(app.game, skill)) is not none
+  }
 }

@@ -283,3 +283,46 @@ test "a turn's summary has the garment that was taken, and only the roles that a
   garment = app.game.rack.offer(0, 0) else panic("the trunk hasn't run out")
   expect type_keys(edit app, "1\r").contains("The Larks took the {garment.name()}. Owls to play.")
 }
+
+test "the player can't touch the computer's costumes, or deal again in the middle of a game" {
+  var app = started(1, :apprentice)
+  _ = type_keys(edit app, "1\r ")
+  before = copy app
+  expect app.game.turn == 1 and app.game.phase is :dressing
+  app.fitting[queen] = costume_of("red Tudor hat, red Deco coat, red Greek shoes")
+  fitting = app.fitting
+
+  _ = type_keys(edit app, each("x", "u", "h", "n", "1", down))
+  expect app.game == before.game and app.fitting == fitting and app.dialog is :closed
+}
+
+test "n does nothing until the game is over, and then the companies keep alternating" {
+  var app = started(1)
+  for first in [0, 1, 0] {
+    game = app.game
+    _ = type_keys(edit app, "n")
+    expect app.game == game and game.turn == first
+    _ = type_keys(edit app, "{"123\r".repeat(48)}n3")
+  }
+}
+
+test "the computer waits while the rules are open, or the window is too small" {
+  var app = started(1, :apprentice)
+  _ = type_keys(edit app, "1\r")
+  (keys, size) = each(("?", (80, 24)), ("q", (80, 24)), ("", (79, 24)))
+  var session = ui.Session.new(size)
+  session.send_keys(keys)
+  for _ in 0..3 {
+    _ = render(edit session, edit app)
+    session.advance(computer_pause)
+  }
+
+  expect app.game.turn == 1 and app.game.phase is :drafting
+}
+
+test "q quits from a window that's too small" {
+  var app = started(1), session = ui.Session.new((40, 10))
+  session.send_keys("q")
+  _ = render(edit session, edit app)
+  expect session.has_quit()
+}

@@ -29,6 +29,8 @@ test "each line of the wardrobe plan can be read in full, in any window" {
   bottom = screens.type_keys(edit app, screens.down.repeat(40), window)
   expect app.printouts[0].lines().all(line => top.contains(line) or bottom.contains(line))
   expect screens.type_keys(edit app, screens.up.repeat(40), window) == top
+  expect screens.type_keys(edit app, "\x1b[F", window) == bottom  // End
+  expect screens.type_keys(edit app, "\x1b[H", window) == top     // Home
 }
 
 test "after a second win, p shows the second plan, and both are kept to be printed" {

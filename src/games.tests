@@ -73,3 +73,10 @@ test "the first whole cast wins, and ends the game" {
   expect wardrobes.finished_roles(game.wardrobes[game.turn].plan).size == cast_size
   expect game.draft(each(0..3)) is none
 }
+
+test "deals use every chart and every play, and the rack is shuffled" {
+  deals = List.filled_by(40, seed => dealt(seed))
+  expect plays.charts.all(chart => deals.any(game => game.wardrobes[0].play.chart == chart))
+  expect plays.scripts.all(script => deals.any(game => game.wardrobes[0].play.script == script))
+  expect deals.all(game => deals.count(other => other.rack == game.rack) == 1)
+}

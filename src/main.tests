@@ -2,6 +2,7 @@
 import sockets { FakeSignals }
 import system { FakeEnv, FakeLog, FakeStdin, FakeStdout }
 import unix { FakeTerminal }
+import ./screens
 
 with Env = FakeEnv.new(),
   Log = FakeLog.new(),
@@ -46,4 +47,20 @@ test "the winner's plan is printed after the screen is put back, even at Ctrl-C"
   _ = main()
   (_, printed) = Stdout.out.cut_bytes("\x1b[?1049l")
   expect printed is some(text) and text.contains("WARDROBE PLAN") and text.contains("Quick changes")
+}
+
+test "every win's plan is printed, in order, from the deals that the seed gives" {
+  run_as_written()
+  losing_game = "123\r  ".repeat(24)
+  var twin = App.new(7)
+  _ = screens.type_keys(edit twin, "1{losing_game}n1{losing_game}")
+  expect twin.printouts.size == 2
+
+  Env.arguments = ["--seed", "7"]
+  Stdin.after(500ms, "1")
+  Stdin.after(1s, "{losing_game}n1{losing_game}")
+  Stdin.after(2s, "q")
+  expect main() == 0
+  (_, printed) = Stdout.out.cut_bytes("\x1b[?1049l")
+  expect printed is some(text) and text.ends_with("{twin.printouts.join("\n\n")}\n\n")
 }

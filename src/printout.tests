@@ -1,4 +1,7 @@
+import random
 import ./samples { cards, costume_of, wardrobe_of }
+import ./games
+import ./dresser
 
 test "the plan has each costume, who wears what in each scene, and the quick changes" {
   reds = "red Tudor hat, red Deco coat, red Greek shoes"
@@ -48,4 +51,44 @@ test "the plan has each costume, who wears what in each scene, and the quick cha
                    Ghost to Usurper: hat, coat, shoes
                    Fool to Herald: hat
     """
+}
+
+// Reads the words after a row's label, which ends at this column.
+fn row_after(plan: Str, label: Str, width: Int) -> List<Text> {
+  line = plan.lines().first_where(each => each.starts_with(label.pad_end(width)))
+    else panic("there's no row for {label} in {plan}")
+  line[width..].words().map(word => "{word}")
+}
+
+test "any winning plan is narrow ASCII, and says who wears each garment in each scene" (seed: Int) {
+  var rng = random.new(seed), stock = garments.deck()
+  rng.shuffle(edit stock)
+  var wardrobe = Wardrobe.new(games.Game.deal(edit rng, 0).wardrobes[0].play)
+  for garment in stock {
+    wardrobe.add(garment)
+    wardrobe.rearrange(dresser.fullest_plan(wardrobe))
+    if wardrobes.finished_roles(wardrobe.plan).size == 6 { break }
+  }
+
+  plan = wardrobe_plan(wardrobe, "Owls")
+  expect plan.is_ascii() and plan.lines().all(line => line.size <= 75)
+  for garment in stock {
+    wearers = wardrobe.play.chart.map(scene => {
+      who = scene.filter(role => wardrobe.plan[role].has(garment))
+      if who.is_empty() { "-" } else { who.map(role => wardrobe.play.script.names[role]).join("+") }
+    })
+
+    if wearers.all(who => who == "-") {
+      expect not plan.contains(garment.name())
+    } else {
+      expect row_after(plan, garment.name(), 20) == wearers
+    }
+  }
+}
+
+test "a plan in which nothing changes hands says so" {
+  var wardrobe = wardrobe_of(cards("red Tudor hat")), plan = wardrobes.empty_plan
+  plan[samples.queen] = costume_of("red Tudor hat")
+  wardrobe.rearrange(plan)
+  expect wardrobe_plan(wardrobe, "Larks").ends_with("Quick changes\nNone")
 }

@@ -99,6 +99,7 @@ spec fn is_counted(casting: Casting) -> Bool {
   casting.dressed == plays.roles.count(role => casting.costumes[role] is not none)
 }
 
+// The best so far is only replaced by a casting that could stand and dresses more.
 spec fn is_kept_or_better(wardrobe: Wardrobe, best: Casting, before: Casting) -> Bool {
   best == before
     or best.dressed > before.dressed
@@ -222,7 +223,7 @@ proof fn is_called_for(owned: [Garment], role: Role, costume: Costume, garment: 
   claim calls_for(role, garment.kind)
 }
 
-// Two plans compare as their finished roles do.
+// A plan that finishes every role in a casting dresses at least as many.
 proof fn counts_roles(plan: Plan, casting: Casting) {
   require every role: Role {
     if casting.costumes[role] is not none { is_finished(plan, role) }
@@ -249,6 +250,7 @@ proof fn has_free_outfit(
   }
 }
 
+// No plan that would stand uses an outfit that has a taken garment.
 proof fn passes_over(
   wardrobe: Wardrobe,
   parts: [Part],
@@ -268,6 +270,7 @@ proof fn passes_over(
   }
 }
 
+// Giving the first part a free outfit leaves the search in order for the rest.
 proof fn goes_on_dressed(
   wardrobe: Wardrobe,
   parts: [Part],
@@ -308,6 +311,7 @@ proof fn goes_on_dressed(
   }
 }
 
+// Searching on from one outfit covers every plan that gives the first part that outfit.
 proof fn has_tried(
   wardrobe: Wardrobe,
   parts: [Part],
@@ -327,6 +331,7 @@ proof fn has_tried(
   claim is_limit_for(wardrobe, parts, so_far, parts[0].outfits[..tried + 1], limit)
 }
 
+// A plan gives the first part one of its outfits, or else leaves it undressed.
 proof fn has_tried_all(
   wardrobe: Wardrobe,
   parts: [Part],

@@ -1,8 +1,7 @@
 // Hints. Each is the fullest plan that a company could lay down on its turn.
-import arrays
 import ./dresser
 import ./games { Game }
-import ./garments { Garment }
+import ./garments { Costume, Garment }
 import ./plays { Role }
 import ./racks { Hook, hook_count }
 import ./wardrobes { Plan, Wardrobe, dressed_count, finished_roles, is_finished }
@@ -101,12 +100,12 @@ spec fn is_worn(garment: Garment, plan: Plan) -> Bool {
   any role: Role { is_finished(plan, role) and plan[role].has(garment) }
 }
 
+spec fn kept(plan: Plan, role: Role) -> Costume {
+  if is_finished(plan, role) { plan[role] } else { Costume {} }
+}
+
 spec fn finished_only(plan: Plan) -> Plan {
-  arrays.map(plays.roles, role => if is_finished(plan, role) {
-    plan[role]
-  } else {
-    garments.Costume {}
-  })
+  [kept(plan, 0), kept(plan, 1), kept(plan, 2), kept(plan, 3), kept(plan, 4), kept(plan, 5)]
 }
 
 // A garment that's in no finished costume can be done without.

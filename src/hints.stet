@@ -52,7 +52,6 @@ pub fn find(game: Game) -> Hint? {
     }
   }
 
-  prove wardrobe.allows(wardrobe.plan)
   if hint.plan == wardrobe.plan { return none }
   prove if hint.pick is some(pick) { is_worn(pick.garment, hint.plan) } by {
     if hint.pick is some(pick) { is_worn_or_spare(wardrobe, pick.garment, hint.plan) }

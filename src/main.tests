@@ -64,3 +64,15 @@ test "every win's plan is printed, in order, from the deals that the seed gives"
   (_, printed) = Stdout.out.cut_bytes("\x1b[?1049l")
   expect printed is some(text) and text.ends_with("{twin.printouts.join("\n\n")}\n\n")
 }
+
+test "with its output sent to a file or a printer, it still plays and prints the plan" {
+  run_as_written()
+  Terminal.has_piped_output = true
+  Env.arguments = ["--seed", "1"]
+  Stdin.after(500ms, "1")
+  Stdin.after(1s, "123\r  ".repeat(24))
+  Stdin.after(2s, "q")
+  expect main() == 0
+  (_, printed) = Stdout.out.cut_bytes("\x1b[?1049l")
+  expect printed is some(text) and text.contains("WARDROBE PLAN")
+}

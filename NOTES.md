@@ -6,7 +6,7 @@ SPEC.md is a short brief. These are the readings that the program takes, for the
   called for the same pieces, whole costumes would be passed around and single garments almost never.
 - **Who is the rival?** The computer, or a second person at the same keyboard.
 - **What does "printed" mean?** The plan is shown when the game ends, and written to standard output
-  when the program exits. Nothing is sent to a printer, and no file is written.
+  when the program exits. It reaches a file or a printer only if the player sends that output there.
 - **What if the garments run out first?** The game is a draw.
 
 ## Rules that must always hold

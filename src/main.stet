@@ -35,11 +35,13 @@ fn run_on_screen(edit app: App) -> ui.Ending {
 fn main() -> u8 {
   options = cli.read<Options>("wardrobe") catch e { return cli.report(e) }
   var app = App.new(options.seed else Random.below(Int.max_value()))
-  ending = run_on_screen(edit app) catch e {
+
+  // The game is drawn on the terminal even if standard output is a file or a pipe.
+  ending = terminal.take_over_output(() => run_on_screen(edit app)) catch e {
     return io.report(1, "wardrobe: can't use the terminal: {e}")
   }
 
-  // The screen has been put back, so these stay in the terminal.
+  // The screen and standard output have been put back, so these outlast the game.
   for printout in app.printouts { Console.print("{printout}\n") }
 
   match ending {

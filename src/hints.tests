@@ -44,3 +44,15 @@ test "following every hint is legal, and leaves nobody who could still be dresse
     game.lay_down(plan)
   }
 }
+
+test "a hint doesn't change a finished costume when another hook dresses as many without that" {
+  // Hook 1 dresses the Page, in the Fool's shoes. Hook 2 dresses the Herald.
+  owned = cards("blue Deco shoes, red Deco hat, blue Tudor coat")
+  offered = cards("gold Deco shoes, gold Tudor hat, green Greek hat")
+  var plan = wardrobes.empty_plan
+  plan[samples.fool] = samples.costume_of("red Deco hat, blue Deco shoes")
+
+  hint = find(game_owning(owned, offered, plan)) else panic("there's no hint")
+  expect hint.plan[samples.fool] == plan[samples.fool]
+  expect hint.pick == Pick { hook: 1, garment: card("gold Tudor hat") }
+}

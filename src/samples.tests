@@ -2,7 +2,7 @@
 import ./games { Game }
 import ./garments { Costume, Garment }
 import ./plays { Play }
-import ./wardrobes { Wardrobe }
+import ./wardrobes { Plan, Wardrobe, empty_plan }
 
 // The Queen meets the Usurper, the Ghost and the Fool. The Usurper meets everyone but the Ghost.
 pub const crown = Play { script: plays.scripts[0], chart: plays.charts[0] }
@@ -33,11 +33,12 @@ pub fn wardrobe_of(owned: [Garment], play: Play = crown) -> Wardrobe {
   wardrobe
 }
 
-// Plays until seat 0 has drafted just these garments and is to draft again, facing `offered`.
-pub fn game_owning(owned: [Garment], offered: [Garment] = []) -> Game {
+// Plays until seat 0 has drafted just these garments, has laid down `plan` and is to draft again,
+// facing `offered`.
+pub fn game_owning(owned: [Garment], offered: [Garment] = [], plan: Plan = empty_plan) -> Game {
   // A rehearsal shows which places in the stock those garments have to be put in.
   deck = garments.deck()
-  rehearsal = after_rounds(deck, owned.size)
+  rehearsal = after_rounds(deck, owned.size, empty_plan)
   drafted =
     rehearsal.wardrobes[0].garments + [0, 1, 2].filter_map(hook => rehearsal.rack.offer(0, hook))
   var stock = copy deck
@@ -46,14 +47,16 @@ pub fn game_owning(owned: [Garment], offered: [Garment] = []) -> Game {
     stock.swap(from, deck.find(drafted[at]) else panic("it's in the deck"))
   }
 
-  after_rounds(stock, owned.size)
+  after_rounds(stock, owned.size, plan)
 }
 
-fn after_rounds(stock: [Garment], rounds: Int) -> Game {
+// Nobody is dressed until seat 0's last turn.
+fn after_rounds(stock: [Garment], rounds: Int, last_plan: Plan) -> Game {
   var game = Game.new([crown, crown], stock, 0)
-  for _ in 0..2 * rounds {
+  for turn in 0..2 * rounds {
     _ = game.draft(0)
-    game.lay_down(wardrobes.empty_plan) catch _ { panic("an empty plan always stands") }
+    plan = if turn == 2 * (rounds - 1) { last_plan } else { empty_plan }
+    game.lay_down(plan) catch _ { panic("the plan doesn't stand") }
   }
 
   game

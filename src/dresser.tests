@@ -1,6 +1,7 @@
 import random
 import ./plays { Play }
 import ./samples { card, cards, costume_of, fool, herald, page, queen, usurper, wardrobe_of }
+import ./slow_search
 
 test "one set of three dresses every role that can share it" {
   expect most_dressed(wardrobe_of(cards("red Tudor hat, red Deco coat, red Greek shoes"))) == 2
@@ -45,68 +46,23 @@ test "every chart can be dressed with nine garments, but not with two of any kin
   expect most_dressed(wardrobe_of(hoard, play)) < cast_size
 }
 
-// The slow model. It tries every outfit for every role, straight from the rules, and returns the
-// most roles that can be dressed. A role in `fixed` has to wear just that.
-fn most_by_trying(
-  wardrobe: Wardrobe,
-  fixed: [List<Garment>?],
-  edit worn: List<List<Garment>>,
-) -> Int? {
-  role = worn.size
-  if role == cast_size { return worn.count(outfit => not outfit.is_empty()) }
-
-  var options: List<List<Garment>> = [[]]
-  for kind in Kind.all {
-    if not calls_for(role, kind) { continue }
-    pieces = wardrobe.garments.filter(piece => piece.kind == kind)
-    options = options.flat_map(outfit => pieces.map(piece => outfit + [piece]))
-  }
-
-  options.retain(
-    outfit => outfit.all(piece => piece.look.color == outfit[0].look.color)
-      or outfit.all(piece => piece.look.period == outfit[0].look.period)
-  )
-  if not is_finished(wardrobe.plan, role) { options.push([]) }
-  if fixed[role] is some(outfit) { options = [outfit] }
-
-  var most: Int? = none
-  for outfit in options {
-    clashes = wardrobe.play.chart.any(
-      scene => scene.has(role)
-        and scene.any(other => other < role and worn[other].any(piece => outfit.has(piece)))
-    )
-    if clashes { continue }
-    worn.push(outfit)
-    if most_by_trying(wardrobe, fixed, edit worn) is some(count) { most = max(most else 0, count) }
-    worn.pop()
-  }
-
-  most
-}
-
 type ChartNumber = Int where 0 <= it < 4
 
 test "the search agrees with trying everything, as a wardrobe grows" (
   seed: Int,
   number: ChartNumber,
 ) {
-  var rng = random.new(seed), worn = List<List<Garment>>()
+  var rng = random.new(seed)
   var wardrobe = Wardrobe.new(Play { ..samples.crown, chart: plays.charts[number] })
   for garment in rng.sample(garments.deck(), 11) {
     wardrobe.add(garment)
     plan = fullest_plan(wardrobe)
     dressed = finished_roles(plan).size
     expect wardrobe.fault(plan) is none
-    expect most_by_trying(wardrobe, List.filled(cast_size, none), edit worn) == dressed
+    expect slow_search.most_dressed(wardrobe) == dressed
 
     finished = finished_roles(wardrobe.plan)
-    fixed = plays.roles.map(role => if finished.has(role) {
-      some(Kind.all.filter_map(kind => wardrobe.plan[role].garment(kind)))
-    } else {
-      none
-    })
-
-    if most_by_trying(wardrobe, fixed, edit worn) == dressed {
+    if slow_search.most_dressed_keeping_finished(wardrobe) == dressed {
       expect finished.all(role => plan[role] == wardrobe.plan[role])
     }
 

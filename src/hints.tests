@@ -1,5 +1,6 @@
 import random
 import ./samples { card, cards, game_owning }
+import ./slow_search
 
 test "a hint names the garment that completes a costume" {
   game = game_owning(cards("red Tudor hat"), cards("blue Deco coat, gold Tudor coat, red Deco hat"))
@@ -55,4 +56,32 @@ test "a hint doesn't change a finished costume when another hook dresses as many
   hint = find(game_owning(owned, offered, plan)) else panic("there's no hint")
   expect hint.plan[samples.fool] == plan[samples.fool]
   expect hint.pick == Pick { hook: 1, garment: card("gold Tudor hat") }
+}
+
+test "a hint changes a finished costume only if every move that's as good would" (seed: Int) {
+  set_time_limit(120s)
+  var rng = random.new(seed)
+  var game = Game.deal(edit rng, 0)
+  while not game.is_over() {
+    wardrobe = game.wardrobes[game.turn]
+    hint = find(game) else Hint { pick: none, plan: wardrobe.plan }
+    if finished_roles(wardrobe.plan).any(role => hint.plan[role] != wardrobe.plan[role]) {
+      for hook in 0..hook_count {
+        // A hint that needs no garment doesn't name one just to save a change.
+        var option = copy wardrobe
+        if hint.pick is not none and game.rack.offer(game.turn, hook) is some(garment) {
+          option.add(garment)
+        }
+
+        expect slow_search.most_dressed_keeping_finished(option) != finished_roles(hint.plan).size
+      }
+    }
+
+    // The player asks before and after each draft, and doesn't always lay the hint down.
+    if game.phase is :drafting {
+      _ = game.draft(hint.pick?.hook else rng.below(hook_count))
+    } else {
+      game.lay_down(if rng.chance(0.8) { hint.plan } else { wardrobe.plan })
+    }
+  }
 }

@@ -29,8 +29,8 @@ SPEC.md is a short brief. These are the readings that the program takes, for the
 - An unfinished costume may be laid down if its pieces match so far, and may be taken apart later.
 - Putting a garment on a role takes it off anyone who shares a scene with that role.
 - A draft can't be undone.
-- A hint names a garment only if fewer roles could be dressed without it. For that garment, it leaves
-  the finished costumes alone if it can.
+- A hint names a garment only if fewer roles could be dressed without it. After that, it leaves the
+  finished costumes that are laid down alone if it can, and chooses among garments to do so.
 - The Larks go first in the first game, and the companies alternate after that. Between two computer
   players of the same skill, the one that goes first wins a little over 60% of games.
 - The computer plays the Owls. If it wins, its plan is shown and printed too.

@@ -12,7 +12,8 @@ pub data Pick { hook: Hook, garment: Garment }
 pub data Hint { pick: Pick?, plan: Plan }
 
 // Returns how to dress the most roles on this turn, or none if no more can be dressed. A garment on
-// the rack is named only if fewer could be dressed without it.
+// the rack is named only if fewer could be dressed without it. Of those that dress as many, one
+// that leaves the finished costumes alone comes first.
 pub fn find(game: Game) -> Hint? {
   claim never panics except ["deep recursion"]
   claim terminates
@@ -47,7 +48,9 @@ pub fn find(game: Game) -> Hint? {
     var after = game
     garment = after.draft(hook) else continue
     plan = dresser.fullest_plan(after.wardrobes[game.turn])
-    if finished_roles(plan).size > finished_roles(hint.plan).size {
+    gain = finished_roles(plan).size - finished_roles(hint.plan).size
+    saves_change = changes_finished(wardrobe, hint.plan) and not changes_finished(wardrobe, plan)
+    if gain > 0 or (gain == 0 and saves_change and hint.pick is not none) {
       hint = Hint { pick: Pick { hook, garment }, plan }
     }
   }
@@ -58,6 +61,10 @@ pub fn find(game: Game) -> Hint? {
   }
 
   hint
+}
+
+fn changes_finished(wardrobe: Wardrobe, plan: Plan) -> Bool {
+  finished_roles(wardrobe.plan).any(role => plan[role] != wardrobe.plan[role])
 }
 
 // No plan that would stand dresses more than `limit`, whether it uses only the company's own

@@ -77,6 +77,23 @@ test "a turn can't end with a finished costume undone, and u puts it back" {
   expect app.game.turn == 1 and app.game.wardrobes[0].plan[queen].hat is not none
 }
 
+test "a refusal names the role whose costume is at fault" {
+  (role, name) = each((ghost, "Ghost"), (herald, "Herald"), (fool, "Fool"))
+  reds = cards("red Tudor hat, red Deco coat, red Greek shoes")
+  odd_hat = samples.card("blue Rococo hat")
+  var plan = empty_plan
+  for garment in reds {
+    if plays.calls_for(role, garment.kind) { plan[role].set(garment.kind, garment.look) }
+  }
+
+  var app = App { ..started(1), game: samples.game_owning(reds, [odd_hat], plan) }
+  _ = type_keys(edit app, "1")
+  app.fitting[role].hat = odd_hat.look
+  expect type_keys(edit app, "\r").contains("The {name}'s costume has to be all one")
+  app.fitting[role].hat = none
+  expect type_keys(edit app, "\r").contains("The {name}'s costume was finished.")
+}
+
 test "the picker doesn't open if there's nothing to pick" {
   var app = app_owning("red Tudor hat", "red Greek shoes")
   expect type_keys(edit app, "1{down}{down}{down} ").contains("The Herald wears no shoes.")

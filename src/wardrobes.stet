@@ -85,9 +85,22 @@ pub spec fn Wardrobe.allows_with(self, extra: Garment, plan: Plan) -> Bool {
   }
 }
 
+// The plan really has this fault, in the roles and the garment that it names.
+spec fn Wardrobe.has_fault(self, plan: Plan, fault: Fault) -> Bool {
+  match fault {
+    :clash(one, other, garment) =>
+      @play.meets(one, other) and plan[one].has(garment) and plan[other].has(garment)
+    :mismatched(role) => not is_matching(plan[role])
+    :not_owned(garment) => not @garments.has(garment) and any role: Role { plan[role].has(garment) }
+    :not_called_for(role, garment) => plan[role].has(garment) and not calls_for(role, garment.kind)
+    :undressed(role) => is_finished(@plan, role) and not is_finished(plan, role)
+  }
+}
+
 // Returns the first thing that's wrong with putting this plan in place of the one that's laid down.
 pub fn Wardrobe.fault(self, plan: Plan) -> Fault? {
   claim (result is none) == @allows(plan)
+  claim if result is some(fault) { @has_fault(plan, fault) }
 
   for role in 0..cast_size {
     if @costume_fault(role, plan[role]) is some(fault) { return fault }

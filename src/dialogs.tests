@@ -134,6 +134,25 @@ test "the picker warns of just the garments that wouldn't match" {
   expect warned.size == 1 and warned[0].contains("blue Greek hat")
 }
 
+test "the picker names just those who then lose a garment, or else those who share it" {
+  hatted: List<Role> = [queen, usurper, samples.ghost, herald, fool]
+  (wearer, role) = (each(hatted), each(hatted))
+  var app = screens.app_owning("red Tudor hat", "red Greek shoes")
+  _ = type_keys(edit app, "1")
+  app.fitting[wearer] = costume_of("red Tudor hat")
+  (app.role, app.kind) = (role, :hat)
+
+  screen = type_keys(edit app, " ")
+  note = screens.cell(screen.lines()[screens.row_of(screen, "1 red Tudor hat")], 24, 54)
+  _ = type_keys(edit app, " ")
+  name = samples.crown.name(wearer)
+  if app.fitting[wearer].hat is none {
+    expect note == "taken from {name}" and app.message == "That takes the hat from the {name}."
+  } else {
+    expect note == if wearer == role { "" } else { "shared with {name}" }
+  }
+}
+
 test "a fitting that fills the blanks but couldn't be laid down still gets a hint" {
   var app = with_wrong_fitting()
   app.fitting[queen] = garments.Costume {}

@@ -154,6 +154,13 @@ pub fn Wardrobe.rearrange(edit self, plan: Plan) {
 
 // Returns the roles that wear this garment and are on stage with `role` at some point.
 pub fn competitors(play: Play, plan: Plan, role: Role, garment: Garment) -> List<Role> {
+  claim every other: Role {
+    result.has(other)
+      == (other != role
+        and plan[other].has(garment)
+        and any scene in play.chart { scene.has(role) and scene.has(other) })
+  }
+
   plays.roles.filter(other => play.meets(role, other) and plan[other].has(garment))
 }
 

@@ -60,7 +60,7 @@ fn row_after(plan: Str, label: Str, width: Int) -> List<Text> {
   line[width..].words().map(word => "{word}")
 }
 
-test "any winning plan is narrow ASCII, and says who wears each garment in each scene" (seed: Int) {
+fn winning_wardrobe(seed: Int) -> Wardrobe {
   var rng = random.new(seed), stock = garments.deck()
   rng.shuffle(edit stock)
   var wardrobe = Wardrobe.new(games.Game.deal(edit rng, 0).wardrobes[0].play)
@@ -70,9 +70,14 @@ test "any winning plan is narrow ASCII, and says who wears each garment in each 
     if wardrobes.finished_roles(wardrobe.plan).size == 6 { break }
   }
 
+  wardrobe
+}
+
+test "any winning plan is narrow ASCII, and says who wears each garment in each scene" (seed: Int) {
+  wardrobe = winning_wardrobe(seed)
   plan = wardrobe_plan(wardrobe, "Owls")
   expect plan.is_ascii() and plan.lines().all(line => line.size <= 75)
-  for garment in stock {
+  for garment in garments.deck() {
     wearers = wardrobe.play.chart.map(scene => {
       who = scene.filter(role => wardrobe.plan[role].has(garment))
       if who.is_empty() { "-" } else { who.map(role => wardrobe.play.script.names[role]).join("+") }
@@ -84,6 +89,55 @@ test "any winning plan is narrow ASCII, and says who wears each garment in each 
       expect row_after(plan, garment.name(), 20) == wearers
     }
   }
+}
+
+test "any winning plan has each role's costume, and counts the garments that are worn" (seed: Int) {
+  wardrobe = winning_wardrobe(seed)
+  plan = wardrobe_plan(wardrobe, "Owls")
+  var worn = List<Garment>()
+  for role, costume in wardrobe.plan {
+    pieces = Kind.all.filter_map(kind => costume.garment(kind))
+    for piece in pieces { worn.push_unique(piece) }
+
+    first = pieces[0].look
+    is_one_color = pieces.all(piece => piece.look.color == first.color)
+    looks = Kind.all.map(kind => costume.look(kind)?.name() else "-").join(" ")
+    expect row_after(plan, wardrobe.play.script.names[role], 10).join(" ")
+      == "{looks} {if is_one_color { first.color.name } else { first.period.title }}"
+  }
+
+  expect plan.contains("dress 6 roles with {worn.size} garments.")
+}
+
+// Reads each garment's quick change, as in "1 Queen to Page: coat".
+fn read_quick_changes(plan: Str) -> List<Text> {
+  (_, some(rows)) = plan.cut_text("Quick changes\n") else panic("there's no list in {plan}")
+  var changes = List<Text>(), scene = ""
+  for row in rows.lines() {
+    if row == "None" { continue }
+    if row[..15].strip_prefix("After scene ") is some(number) { scene = number.trim() }
+    (who, some(kinds)) = row[15..].cut(':') else panic("{row} has no garments")
+    for kind in kinds.split(',') { changes.push("{scene} {who}:{kind}") }
+  }
+
+  changes
+}
+
+test "any winning plan's quick changes are the handovers in its own scene table" (seed: Int) {
+  plan = wardrobe_plan(winning_wardrobe(seed), "Owls")
+  var handovers = List<Text>()
+  for garment in garments.deck() {
+    if not plan.contains(garment.name()) { continue }
+    wearers = row_after(plan, garment.name(), 20)
+    for scene in 1..wearers.size {
+      (giver, taker) = (wearers[scene - 1], wearers[scene])
+      if giver != "-" and taker != "-" and giver != taker {
+        handovers.push("{scene} {giver} to {taker}: {garment.kind.name}")
+      }
+    }
+  }
+
+  expect read_quick_changes(plan).sorted() == handovers.sorted()
 }
 
 test "a plan in which nothing changes hands says so" {

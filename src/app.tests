@@ -33,6 +33,17 @@ test "each line of the wardrobe plan can be read in full, in any window" {
   expect screens.type_keys(edit app, "\x1b[H", window) == top     // Home
 }
 
+test "the wardrobe plan says that there's more until it can scroll no further" {
+  var app = won_by(0)
+  window = each(screens.windows)
+  var screen = screens.type_keys(edit app, "p", window)
+  for _ in 0..20 {
+    next = screens.type_keys(edit app, screens.down, window)
+    expect screen.contains("↓ more") == (next != screen)
+    screen = next
+  }
+}
+
 test "after a second win, p shows the second plan, and both are kept to be printed" {
   first = won_by(0)
   var app = copy first

@@ -28,6 +28,36 @@ test "the cursor is on its role's row, and adds no dot to any chart" {
   expect read_cast(screen, "Larks") == cast_rows(play, wardrobes.empty_plan)
 }
 
+test "the cursor lights up everyone's dots in just its role's scenes" {
+  play = Play { ..samples.crown, chart: each(plays.charts) }
+  role = each(plays.roles)
+  var app = App { ..started(1), game: Game.new([play, play], garments.deck(), 0) }
+  _ = type_keys(edit app, "1{down.repeat(role)}")
+
+  var lit_only = ""
+  for runs in screens.frame_of(app).runs() {
+    for run in runs {
+      lit_only.add(run.text.replace("●", if run.style.bold { "●" } else { " " }))
+    }
+
+    lit_only.add("\n")
+  }
+
+  for other, row in read_cast(lit_only, "Larks") {
+    expect row.scenes == [1, 2, 3, 4, 5].filter(number => {
+      play.chart[number - 1].has(role) and play.chart[number - 1].has(other)
+    })
+  }
+}
+
+test "Tab in the middle of dressing shows the other company's costumes, and keeps the fitting" {
+  var app = copy turns(1, they_dress: true)[10]
+  fitting = read_cast(type_keys(edit app, "1  "), "Larks")
+  owls = app.game.wardrobes[1]
+  expect read_cast(type_keys(edit app, "\t"), "Owls") == cast_rows(owls.play, owls.plan)
+  expect read_cast(type_keys(edit app, "\t"), "Larks") == fitting
+}
+
 test "on every turn, the cast is that company's, and Tab shows the other's" {
   window = each(windows)
   var apps = turns(each(0..3), they_dress: true)

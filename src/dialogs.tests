@@ -113,6 +113,7 @@ test "the picker's numbers and highlight say which garment a key puts on, even w
   steps = each(0, 5, 13, 15)
   screen = type_keys(edit app, "1 {screens.down.repeat(steps)}")
   expect screens.highlight(app).2 == hats[steps].name()
+  expect screen.contains("↓ more") == not screen.contains("│   {hats[15].name()}")
 
   var chosen = copy app
   chosen.press(:enter)

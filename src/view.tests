@@ -285,10 +285,11 @@ test "a player who looks at their own cast during the computer's turn still sees
   expect type_keys(edit app, "").contains("Larks  scene")
 }
 
-test "x takes off just the piece at the cursor" {
+test "x, Backspace or Delete takes off just the piece at the cursor" {
   var app = with_queen_fitted()
   (app.role, app.kind) = (queen, :coat)
-  expect type_keys(edit app, "x").contains("The Queen takes off the red Deco coat.")
+  key = each("x", "\x7f", "\x1b[3~")
+  expect type_keys(edit app, key).contains("The Queen takes off the red Deco coat.")
   expect app.fitting[queen] == costume_of("red Tudor hat, red Greek shoes")
 }
 

@@ -1,3 +1,4 @@
+import ./dresser
 import ./games { company_names }
 import ./samples { costume_of, fool, herald, queen, usurper }
 import ./screens { CastRow, cast_rows, read_cast, read_marks, turns, type_keys, windows }
@@ -70,6 +71,34 @@ test "in any window, a hint shows all that following it lays down, and marks eac
   }
 
   expect marks_seen.contains("+") and marks_seen.contains("*")
+}
+
+test "h says that no more can be dressed only when that's so" (seed: Int) {
+  set_time_limit(120s)
+  var apps = turns(seed, they_dress: true)
+  for edit app in apps {
+    if app.game.is_over() { continue }
+    for key in ['1', '2', '3'] { app.press(:char(key)) }
+    fullest = dresser.fullest_plan(app.wardrobe())
+
+    // The player works toward the fullest plan, a role at a time.
+    for role in plays.roles {
+      app.fitting[role] = fullest[role]
+      var asked = copy app
+      asked.press(:char('h'))
+      if wardrobes.finished_roles(app.fitting).size < wardrobes.finished_roles(fullest).size {
+        expect asked.dialog is :hint(_)
+      } else if app.fitting == fullest {
+        expect asked.dialog is :closed
+      }
+    }
+  }
+}
+
+test "with nothing to hint at, h speaks of the rack only before the draft" {
+  var app = screens.started(1)
+  expect type_keys(edit app, "h").contains("None of these garments completes")
+  expect type_keys(edit app, "1h").contains("No rearrangement completes")
 }
 
 test "a hint that's closed changes nothing" {

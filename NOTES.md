@@ -7,7 +7,12 @@ SPEC.md is a short brief. These are the readings that the program takes, for the
 - **Who is the rival?** The computer, or a second person at the same keyboard.
 - **What does "printed" mean?** The plan is shown when the game ends, and written to standard output
   when the program exits. It reaches a file or a printer only if the player sends that output there.
-- **What if the garments run out first?** The game is a draw.
+- **What if the garments run out first?** The game is a draw, even if one company has dressed more.
+- **Should a hint build on costumes that aren't laid down yet?** It starts from those that are, so it
+  may redo one that the player finished on this turn, and call that role newly dressed. It shows the
+  change. It could keep such a costume whenever that dresses as many.
+- **Should the second company get a last turn?** It doesn't, since the first to dress its cast wins.
+  Between two computer players of the same skill, the one that goes first wins a little over 60% of games.
 
 ## Rules that must always hold
 1. No garment is worn by two characters in the same scene.
@@ -31,8 +36,7 @@ SPEC.md is a short brief. These are the readings that the program takes, for the
 - A draft can't be undone.
 - A hint names a garment only if fewer roles could be dressed without it. After that, it leaves the
   finished costumes that are laid down alone if it can, and chooses among garments to do so.
-- The Larks go first in the first game, and the companies alternate after that. Between two computer
-  players of the same skill, the one that goes first wins a little over 60% of games.
+- The Larks go first in the first game, and the companies alternate after that.
 - The computer plays the Owls. If it wins, its plan is shown and printed too.
 - In a window under 80 by 24, the game pauses and only q and Ctrl-C work.
 - A game that's abandoned isn't saved.

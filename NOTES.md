@@ -1,18 +1,7 @@
 # Notes
 
 ## Open questions
-SPEC.md is a short brief. These are the readings that the program takes, for the owner to overrule.
-- **What is a costume?** Each role calls for two or three of a hat, a coat and shoes. If every role
-  called for the same pieces, whole costumes would be passed around and single garments almost never.
-- **Who is the rival?** The computer, or a second person at the same keyboard.
-- **What does "printed" mean?** The plan is shown when the game ends, and written to standard output
-  when the program exits. It reaches a file or a printer only if the player sends that output there.
-- **What if the garments run out first?** The game is a draw, even if one company has dressed more.
-- **Should a hint build on costumes that aren't laid down yet?** It starts from those that are, so it
-  may redo one that the player finished on this turn, and call that role newly dressed. It shows the
-  change. It could keep such a costume whenever that dresses as many.
-- **Should the second company get a last turn?** It doesn't, since the first to dress its cast wins.
-  Between two computer players of the same skill, the one that goes first wins a little over 60% of games.
+None.
 
 ## Rules that must always hold
 1. No garment is worn by two characters in the same scene.
@@ -23,8 +12,16 @@ SPEC.md is a short brief. These are the readings that the program takes, for the
 5. No garment is ever lost or copied: each is in the trunk, on the rack or with one company.
 6. A turn takes one garment, from the section that faces you, and that turns the rack.
 7. The first company to dress its whole cast wins, and nothing changes after that.
+8. No costume that's laid down breaks a director's note in force, even if it's unfinished, and no
+   garment changes hands across a straight-on.
+9. A color or period note is struck exactly when a draft gives the other company all four hats, coats
+   or shoes of that color or period, and its role calls for that kind. It never comes back, and no
+   costume changes with it. A straight-on is never struck.
+10. With notes on or off, no move dresses more roles than the hint does.
 
 ## Other rules
+- If the garments run out first, the game is a draw, even if one company has dressed more.
+- The company that goes second gets no last turn after the first has won.
 - The deck has one garment for each of 3 kinds, 4 colors and 4 periods. The rack holds 18 of them.
 - Both plays in a game have the same scene chart, and every chart can be dressed with nine garments.
 - Nothing is hidden but the order of the trunk, and the computer doesn't look at that.
@@ -32,11 +29,27 @@ SPEC.md is a short brief. These are the readings that the program takes, for the
   section.
 - Garments are never discarded, and a company may keep any number that nobody wears.
 - An unfinished costume may be laid down if its pieces match so far, and may be taken apart later.
-- Putting a garment on a role takes it off anyone who shares a scene with that role.
+- Putting a garment on a role takes it off anyone who shares a scene with that role, or is on the
+  other side of a straight-on from it.
 - A draft can't be undone.
 - A hint names a garment only if fewer roles could be dressed without it. After that, it leaves the
   finished costumes that are laid down alone if it can, and chooses among garments to do so.
+- A hint starts from the costumes that are laid down. So it may redo one that the player finished on
+  this turn, and call that role newly dressed. It shows the change.
 - The Larks go first in the first game, and the companies alternate after that.
 - The computer plays the Owls. If it wins, its plan is shown and printed too.
 - In a window under 80 by 24, the game pauses and only q and Ctrl-C work.
 - A game that's abandoned isn't saved.
+- Director's notes start off, and the menu's choice carries into later games.
+- A seed deals the same plays and racks with notes on or off. Each of its games always has the same
+  notes, whether or not the earlier ones were played with theirs.
+- Each company has a color note, a period note for another role, and a straight-on. Both have them on
+  the same rows and after the same scene, but their colors differ, and so do their periods.
+- No straight-on is dealt that would leave no two roles able to share.
+- A garment that breaks a note is marked in the picker, and can be tried on. The cast marks a broken
+  note, and a refusal names it, ahead of anything else that's wrong.
+- A struck note is announced from the draft that strikes it until the next draft.
+- Hints and both computer levels go by the notes in force. In weighing what to send the player, the
+  master also allows for the player's notes, and for any that its draft would strike.
+- The wardrobe plan lists the winner's color note, period note and straight-on, in that order, with
+  "(struck)" after any that was.

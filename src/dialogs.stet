@@ -57,7 +57,10 @@ pub fn hint(app: App, hint: Hint, area: (Int, Int)) -> Frame {
     2,
     1,
     match hint.pick {
-      some(pick) => "The {pick.garment.name()} on hook {pick.hook + 1} completes a costume."
+      some(pick) => {
+        verb = if pick.garment.kind is :shoes { "complete" } else { "completes" }
+        "The {pick.garment.name()} on hook {pick.hook + 1} {verb} a costume."
+      }
       none if app.can_follow(hint) => "The garments that you own can complete a costume."
       none => "Whichever garment you take, those that you own can complete a costume."
     },

@@ -52,9 +52,8 @@ test "in any window, a hint shows all that following it lays down, and marks eac
       _ = type_keys(edit app, "\r\r", window)
       after = app.game.wardrobes[seat]
       expect app.game.phase is not :dressing and after.garments == before.garments + [pick.garment]
-      expect screen.contains(
-        "The {pick.garment.name()} on hook {pick.hook + 1} completes a costume."
-      )
+      verb = if pick.garment.name().ends_with("shoes") { "complete" } else { "completes" }
+      expect screen.contains("The {pick.garment.name()} on hook {pick.hook + 1} {verb} a costume.")
 
       (now, shown) = (read_cast(screen, company_names[seat]), read_cast(screen, "After"))
       expect now == cast_rows(before.play, before.plan)
@@ -189,4 +188,9 @@ test "a fitting that fills the blanks but couldn't be laid down still gets a hin
   app.fitting[fool] = costume_of("red Tudor hat, gold Tudor shoes")
   app.fitting[usurper] = garments.Costume {}
   expect type_keys(edit app, "h").contains("Newly dressed: Herald, Fool")
+}
+
+test "a hint says that shoes complete a costume" {
+  var app = screens.app_owning("red Tudor hat", "gold Tudor shoes, blue Deco coat, red Deco hat")
+  expect type_keys(edit app, "h").contains("The gold Tudor shoes on hook 1 complete a costume.")
 }

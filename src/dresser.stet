@@ -71,13 +71,13 @@ fn with_one_more(shorter: [Outfit], owned: [Garment], kind: Kind) -> List<Outfit
   longer
 }
 
-type Part { role: Role, outfits: List<Outfit>, must_be_dressed: Bool, meets: List<Role> }
+type Part { role: Role, outfits: List<Outfit>, must_be_dressed: Bool, apart_from: List<Role> }
 
 // A finished costume for some of the roles.
 type Casting { costumes: [Costume?; cast_size] = [none; cast_size], dressed: Int = 0 }
 
 // Tries each way to dress `parts` on top of `so_far`, and keeps any that beats `best`. `taken` has
-// the garments that each role can't wear, because someone that it meets has them.
+// the garments that each role can't wear, because someone that it can't share with has them.
 fn search(
   wardrobe: ProofOnly<Wardrobe>,
   parts: [Part],
@@ -117,10 +117,14 @@ fn search(
     var next = so_far, next_taken = taken
     next.costumes[part.role] = outfit.costume
     next.dressed += 1
-    for told, other in part.meets {
+    for told, other in part.apart_from {
       invariant every role: Role {
         next_taken[role]
-          == if part.meets[..told].has(role) { taken[role] | outfit.cards } else { taken[role] }
+          == if part.apart_from[..told].has(role) {
+            taken[role] | outfit.cards
+          } else {
+            taken[role]
+          }
       }
 
       next_taken[other] |= outfit.cards
@@ -167,7 +171,7 @@ fn parts_of(wardrobe: Wardrobe) -> List<Part> {
     role,
     outfits: outfits(wardrobe, role),
     must_be_dressed: is_finished(wardrobe.plan, role),
-    meets: plays.roles.filter(other => wardrobe.play.meets(role, other)),
+    apart_from: plays.roles.filter(other => wardrobe.play.keeps_apart(role, other)),
   })
 
   spec in_order = parts
@@ -218,7 +222,7 @@ fn dress(play: Play, edit plan: Plan, role: Role, costume: Costume) {
   claim every other: Role {
     if other != role {
       is_within(plan[other], (old plan)[other])
-        and if not play.meets(role, other) or is_apart(costume, (old plan)[other]) {
+        and if not play.keeps_apart(role, other) or is_apart(costume, (old plan)[other]) {
           plan[other] == (old plan)[other]
         }
     }

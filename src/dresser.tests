@@ -52,8 +52,16 @@ test "the search agrees with trying everything, as a wardrobe grows" (
   seed: Int,
   number: ChartNumber,
 ) {
+  compare_searches(seed, Play { ..samples.crown, chart: plays.charts[number] })
+}
+
+test "it agrees under any notes too" (seed: Int, number: ChartNumber, notes: plays.Notes) {
+  compare_searches(seed, Play { ..samples.crown, chart: plays.charts[number], notes })
+}
+
+fn compare_searches(seed: Int, play: Play) {
   var rng = random.new(seed)
-  var wardrobe = Wardrobe.new(Play { ..samples.crown, chart: plays.charts[number] })
+  var wardrobe = Wardrobe.new(play)
   for garment in rng.sample(garments.deck(), 11) {
     wardrobe.add(garment)
     plan = fullest_plan(wardrobe)

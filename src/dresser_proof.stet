@@ -80,10 +80,10 @@ proof fn bits_tell_apart(costume: Costume, taken: Cards, other: Costume) {
 
 type Costumes = [Costume?; cast_size]
 
-// Nobody that this role meets has been given a piece of this costume.
+// Nobody that this role can't share with has been given a piece of this costume.
 spec fn fits(play: Play, costumes: Costumes, role: Role, costume: Costume) -> Bool {
   every other: Role {
-    if play.meets(other, role) and costumes[other] is some(given) { is_apart(costume, given) }
+    if play.keeps_apart(other, role) and costumes[other] is some(given) { is_apart(costume, given) }
   }
 }
 
@@ -113,7 +113,7 @@ spec fn is_kept_or_better(wardrobe: Wardrobe, best: Casting, before: Casting) ->
 spec fn is_part_of(wardrobe: Wardrobe, part: Part) -> Bool {
   part.must_be_dressed == is_finished(wardrobe.plan, part.role)
     and (every other: Role {
-      part.meets.has(other) == wardrobe.play.meets(part.role, other)
+      part.apart_from.has(other) == wardrobe.play.keeps_apart(part.role, other)
     })
     and every costume: Costume {
       lists(part.outfits, costume) == is_outfit(wardrobe, part.role, costume)
@@ -196,14 +196,14 @@ proof fn fits_if_completes(wardrobe: Wardrobe, so_far: Casting, plan: Plan, role
   has_only_pieces_called_for(wardrobe.garments, role, plan[role])
 
   prove every other: Role {
-    if wardrobe.play.meets(other, role) { is_apart(plan[role], plan[other]) }
+    if wardrobe.play.keeps_apart(other, role) { is_apart(plan[role], plan[other]) }
   } by {
     apart_if_no_clash(wardrobe.play, plan, role, other)
   }
 }
 
 proof fn apart_if_no_clash(play: Play, plan: Plan, role: Role, other: Role) {
-  require has_no_clash(play, plan), play.meets(other, role)
+  require has_no_clash(play, plan), play.keeps_apart(other, role)
   claim is_apart(plan[role], plan[other])
 
   prove plan[role].shared_with(plan[other]) is none
@@ -283,7 +283,7 @@ proof fn goes_on_dressed(
   require lists(parts[0].outfits, outfit.costume), (outfit.cards & taken[parts[0].role]) == 0
   require every role: Role {
     next_taken[role]
-      == if parts[0].meets.has(role) { taken[role] | outfit.cards } else { taken[role] }
+      == if parts[0].apart_from.has(role) { taken[role] | outfit.cards } else { taken[role] }
   }
 
   claim is_under_way(
@@ -297,7 +297,7 @@ proof fn goes_on_dressed(
   prove so_far.costumes[parts[0].role] is none
   prove is_free(outfit.costume, taken[parts[0].role])
   prove every role: Role {
-    wardrobe.play.meets(role, parts[0].role) == wardrobe.play.meets(parts[0].role, role)
+    wardrobe.play.keeps_apart(role, parts[0].role) == wardrobe.play.keeps_apart(parts[0].role, role)
   }
 
   prove is_sound(wardrobe, next.costumes)

@@ -1,4 +1,5 @@
-// The plays: their characters, and the scene chart that says who is on stage together.
+// The plays: their characters, the scene chart that says who is on stage together, and the
+// director's notes.
 import ./garments { Kind }
 
 pub const cast_size = 6
@@ -21,8 +22,14 @@ pub table calls_for(role: Role, kind: Kind) -> Bool {
 pub type Scene = List<Role>
 pub type Chart = [Scene; scene_count]
 
+// The break that follows a scene. Like the scenes, these count from 0.
+pub type SceneBreak = Int where 0 <= it < scene_count - 1
+
+// What the director asks for. A game without notes has the defaults.
+pub data Notes { straight_on: SceneBreak? = none }
+
 pub data Script { title: Text, names: [Text; cast_size] }
-pub data Play { script: Script, chart: Chart }
+pub data Play { script: Script, chart: Chart, notes: Notes = Notes {} }
 
 pub const scripts: List<Script> = [
   Script {
@@ -60,6 +67,17 @@ pub fn Play.scene_with(self, one: Role, other: Role) -> Int? {
 // Returns whether these are two different roles that are ever on stage together.
 pub fn Play.meets(self, one: Role, other: Role) -> Bool {
   one != other and @scene_with(one, other) is not none
+}
+
+// Returns whether `giver` is in the scene before the straight-on, and `taker` in the one after it.
+fn Play.goes_straight_on(self, giver: Role, taker: Role) -> Bool {
+  @notes.straight_on is some(scene) and @chart[scene].has(giver) and @chart[scene + 1].has(taker)
+}
+
+// Returns whether these are two different roles that can't share a garment.
+pub fn Play.keeps_apart(self, one: Role, other: Role) -> Bool {
+  @meets(one, other)
+    or one != other and (@goes_straight_on(one, other) or @goes_straight_on(other, one))
 }
 
 // Returns a list such as "the Queen, the Ghost and the Page".

@@ -1,11 +1,18 @@
 // Short ways for tests to write garments, costumes and wardrobes.
 import ./games { Game }
 import ./garments { Costume, Garment }
-import ./plays { Play }
+import ./plays { Notes, Play, SceneBreak }
 import ./wardrobes { Plan, Wardrobe, empty_plan }
 
 // The Queen meets the Usurper, the Ghost and the Fool. The Usurper meets everyone but the Ghost.
 pub const crown = Play { script: plays.scripts[0], chart: plays.charts[0] }
+
+pub const blue_set = "blue Greek hat, blue Deco coat, blue Tudor shoes"
+
+// This counts the scenes from 1, as a player does.
+pub fn straight_on_after(scene: Int) -> Play {
+  Play { ..crown, notes: Notes { straight_on: SceneBreak.of(scene - 1) } }
+}
 
 pub const queen = 0
 pub const usurper = 1

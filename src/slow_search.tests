@@ -1,7 +1,7 @@
 // A slow model of the search. It tries every outfit for every role, straight from the rules, and
 // returns the most roles that can be dressed.
 import ./garments { Garment, Kind }
-import ./plays { calls_for, cast_size }
+import ./plays { Play, calls_for, cast_size }
 import ./wardrobes { Wardrobe, is_finished }
 
 pub fn most_dressed(wardrobe: Wardrobe) -> Int? {
@@ -50,11 +50,22 @@ fn most_by_trying(
       scene => scene.has(role)
         and scene.any(other => other < role and worn[other].any(piece => outfit.has(piece)))
     )
-    if clashes { continue }
+    if clashes or changes_hands(wardrobe.play, worn, outfit) { continue }
     worn.push(outfit)
     if most_by_trying(wardrobe, fixed, edit worn) is some(count) { most = max(most else 0, count) }
     worn.pop()
   }
 
   most
+}
+
+// Returns whether giving the next role this outfit would pass a garment across a straight-on.
+fn changes_hands(play: Play, worn: [List<Garment>], outfit: List<Garment>) -> Bool {
+  scene = play.notes.straight_on else return false
+  [(scene, scene + 1), (scene + 1, scene)].any(((own, across)) => {
+    play.chart[own].any(role => role == worn.size)
+      and play.chart[across].any(
+        other => other < worn.size and worn[other].any(piece => outfit.has(piece))
+      )
+  })
 }

@@ -16,14 +16,19 @@ pub type Wardrobe {
   claim has_no_clash(@play, @plan)
   claim every role in 0..cast_size { is_valid(@garments, role, @plan[role]) }
 
-// No garment is worn by two characters in the same scene.
+// No garment is worn by two characters in the same scene, or changes hands across a straight-on.
 pub spec fn has_no_clash(play: Play, plan: Plan) -> Bool {
-  every scene in play.chart {
-    every one in scene {
-      every other in scene {
-        every garment: Garment {
-          one == other or not (plan[one].has(garment) and plan[other].has(garment))
-        }
+  (every scene in play.chart { share_nothing(plan, scene, scene) })
+    and if play.notes.straight_on is some(scene) {
+      share_nothing(plan, play.chart[scene], play.chart[scene + 1])
+    }
+}
+
+spec fn share_nothing(plan: Plan, ones: [Role], others: [Role]) -> Bool {
+  every one in ones {
+    every other in others {
+      every garment: Garment {
+        one == other or not (plan[one].has(garment) and plan[other].has(garment))
       }
     }
   }
@@ -89,7 +94,7 @@ pub spec fn Wardrobe.allows_with(self, extra: Garment, plan: Plan) -> Bool {
 spec fn Wardrobe.has_fault(self, plan: Plan, fault: Fault) -> Bool {
   match fault {
     :clash(one, other, garment) =>
-      @play.meets(one, other) and plan[one].has(garment) and plan[other].has(garment)
+      @play.keeps_apart(one, other) and plan[one].has(garment) and plan[other].has(garment)
     :mismatched(role) => not is_matching(plan[role])
     :not_owned(garment) => not @garments.has(garment) and any role: Role { plan[role].has(garment) }
     :not_called_for(role, garment) => plan[role].has(garment) and not calls_for(role, garment.kind)
@@ -126,11 +131,20 @@ fn find_clash(play: Play, plan: Plan) -> Fault? {
   claim (result is none) == has_no_clash(play, plan)
 
   for scene in play.chart {
-    for one in scene {
-      for other in scene {
-        if one != other and plan[one].shared_with(plan[other]) is some(garment) {
-          return Fault.clash(one, other, garment)
-        }
+    if find_shared(plan, scene, scene) is some(fault) { return fault }
+  }
+
+  before = try play.notes.straight_on
+  find_shared(plan, play.chart[before], play.chart[before + 1])
+}
+
+fn find_shared(plan: Plan, ones: [Role], others: [Role]) -> Fault? {
+  claim (result is none) == share_nothing(plan, ones, others)
+
+  for one in ones {
+    for other in others {
+      if one != other and plan[one].shared_with(plan[other]) is some(garment) {
+        return Fault.clash(one, other, garment)
       }
     }
   }
@@ -152,19 +166,22 @@ pub fn Wardrobe.rearrange(edit self, plan: Plan) {
   @plan = plan
 }
 
-// Returns the roles that wear this garment and are on stage with `role` at some point.
+// Returns the roles that wear this garment and can't share it with `role`.
 pub fn competitors(play: Play, plan: Plan, role: Role, garment: Garment) -> List<Role> {
   claim every other: Role {
     result.has(other)
       == (other != role
         and plan[other].has(garment)
-        and any scene in play.chart { scene.has(role) and scene.has(other) })
+        and ((any scene in play.chart { scene.has(role) and scene.has(other) })
+          or play.notes.straight_on is some(at)
+            and (play.chart[at].has(role) and play.chart[at + 1].has(other)
+              or play.chart[at].has(other) and play.chart[at + 1].has(role))))
   }
 
-  plays.roles.filter(other => play.meets(role, other) and plan[other].has(garment))
+  plays.roles.filter(other => play.keeps_apart(role, other) and plan[other].has(garment))
 }
 
-// Puts the garment on this role, and takes it off anyone who would be wearing it in the same scene.
+// Puts the garment on this role, and takes it off anyone who can't share it with that role.
 pub fn put_on(play: Play, edit plan: Plan, role: Role, garment: Garment) {
   claim plan[role].has(garment)
   claim if has_no_clash(play, old plan) { has_no_clash(play, plan) }
@@ -175,11 +192,13 @@ pub fn put_on(play: Play, edit plan: Plan, role: Role, garment: Garment) {
       plan[one].look(kind)
         == if kind == garment.kind and one == role {
           some(garment.look)
-        } else if kind == garment.kind and play.meets(role, one) and (old plan)[one].has(garment) {
-          none
-        } else {
-          (old plan)[one].look(kind)
-        }
+        } else if kind == garment.kind
+            and play.keeps_apart(role, one)
+            and (old plan)[one].has(garment) {
+              none
+            } else {
+              (old plan)[one].look(kind)
+            }
     }
   }
 
@@ -189,7 +208,7 @@ pub fn put_on(play: Play, edit plan: Plan, role: Role, garment: Garment) {
         plan[one].look(kind)
           == if one < other
               and kind == garment.kind
-              and play.meets(role, one)
+              and play.keeps_apart(role, one)
               and (old plan)[one].has(garment) {
                 none
               } else {
@@ -205,10 +224,12 @@ pub fn put_on(play: Play, edit plan: Plan, role: Role, garment: Garment) {
     }
 
     invariant every one in 0..other {
-      if play.meets(role, one) { not plan[one].has(garment) }
+      if play.keeps_apart(role, one) { not plan[one].has(garment) }
     }
 
-    if play.meets(role, other) and plan[other].has(garment) { plan[other].set(garment.kind, none) }
+    if play.keeps_apart(role, other) and plan[other].has(garment) {
+      plan[other].set(garment.kind, none)
+    }
   }
 
   plan[role].set(garment.kind, garment.look)

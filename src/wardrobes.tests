@@ -1,4 +1,6 @@
-import ./samples { card, cards, costume_of, fool, ghost, herald, page, queen, usurper, wardrobe_of }
+import ./samples {
+  blue_set, card, cards, costume_of, fool, ghost, herald, page, queen, usurper, wardrobe_of,
+}
 
 const reds = "red Tudor hat, red Deco coat, red Greek shoes"
 
@@ -60,4 +62,24 @@ test "putting a garment on takes it only from those who share a scene" {
   plan = plan_of([(queen, reds)])
   put_on(samples.crown, edit plan, page, card("red Deco coat"))
   expect plan == plan_of([(queen, reds), (page, "red Deco coat")])
+}
+
+test "a garment can't change hands across a straight-on, but can across another break" {
+  plan = plan_of([(usurper, blue_set), (ghost, each(blue_set, "blue Greek hat"))])
+  var wardrobe = wardrobe_of(cards(blue_set), samples.straight_on_after(2))
+  expect wardrobe.rearrange(plan) fails :clash(1, 2, _)
+  expect wardrobe.plan == empty_plan
+  expect wardrobe_of(cards(blue_set), samples.straight_on_after(1)).fault(plan) is none
+}
+
+test "a role that's on both sides of a straight-on keeps its costume" {
+  var wardrobe = wardrobe_of(cards(blue_set), samples.straight_on_after(2))
+  wardrobe.rearrange(plan_of([(page, "blue Deco coat, blue Tudor shoes")]))
+}
+
+test "putting a garment on takes it from a role on either side of a straight-on" {
+  (wearer, role) = each((usurper, ghost), (ghost, usurper))
+  var plan = plan_of([(wearer, blue_set)])
+  put_on(samples.straight_on_after(2), edit plan, role, card("blue Greek hat"))
+  expect plan == plan_of([(wearer, "blue Deco coat, blue Tudor shoes"), (role, "blue Greek hat")])
 }

@@ -294,6 +294,7 @@ fn App.press_in_printout(edit self, key: Key, first_line: Size) {
 
 fn explain(play: plays.Play, fault: Fault) -> Text {
   match fault {
+    :off_note(role, theme) => "That breaks a director's note: {play.note_text(role, theme)}."
     :undressed(role) =>
       "The {play.name(role)}'s costume was finished. Finish it again, or press u to undo."
     :mismatched(role) =>

@@ -4,7 +4,7 @@ part dresser_proof
 import ./garments { Costume, Garment, Kind, is_matching }
 import ./plays { Play, Role, calls_for, cast_size }
 import ./wardrobes {
-  Plan, Wardrobe, dressed_count, finished_roles, has_no_clash, is_finished, is_valid,
+  Plan, Wardrobe, dressed_count, finished_roles, has_no_clash, is_finished, is_valid, obeys_note,
 }
 
 // A set of garments, with one bit for each card.
@@ -33,6 +33,8 @@ fn outfits(wardrobe: Wardrobe, role: Role) -> List<Outfit> {
 
     if calls_for(role, kind) { found = with_one_more(found, wardrobe.garments, kind) }
   }
+
+  found.retain(outfit => wardrobes.broken_note(wardrobe.play, role, outfit.costume) is none)
 
   worn = wardrobe.plan[role]
   found.sort_by_int(outfit => Kind.all.count(kind => outfit.costume.look(kind) != worn.look(kind)))
@@ -189,6 +191,7 @@ fn laid_over(wardrobe: Wardrobe, casting: Casting) -> Plan {
   proved require is_sound(wardrobe, casting.costumes)
   claim has_no_clash(wardrobe.play, result)
   claim every role: Role { is_valid(wardrobe.garments, role, result[role]) }
+  claim every role: Role { obeys_note(wardrobe.play, role, result[role]) }
   claim every role: Role {
     if casting.costumes[role] is not none { is_finished(result, role) }
   }

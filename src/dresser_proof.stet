@@ -15,7 +15,7 @@ spec fn lists(found: [Outfit], costume: Costume) -> Bool {
 
 // A finished costume that the company could give this role.
 spec fn is_outfit(wardrobe: Wardrobe, role: Role, costume: Costume) -> Bool {
-  is_outfit_up_to(wardrobe, role, costume, 3)
+  is_outfit_up_to(wardrobe, role, costume, 3) and obeys_note(wardrobe.play, role, costume)
 }
 
 // The same, with only the first few kinds of garment put on.

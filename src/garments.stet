@@ -62,7 +62,7 @@ pub fn Theme.name(self) -> Str {
   }
 }
 
-fn Theme.allows(self, piece: Look?) -> Bool {
+pub fn Theme.allows(self, piece: Look?) -> Bool {
   look = piece else return true
   match self {
     :color(color) => look.color == color
@@ -70,7 +70,7 @@ fn Theme.allows(self, piece: Look?) -> Bool {
   }
 }
 
-fn Costume.follows(self, theme: Theme) -> Bool {
+pub fn Costume.follows(self, theme: Theme) -> Bool {
   theme.allows(@hat) and theme.allows(@coat) and theme.allows(@shoes)
 }
 

@@ -85,3 +85,14 @@ test "a hint changes a finished costume only if every move that's as good would"
     }
   }
 }
+
+test "the blue set dresses two roles without notes, and with them one who has no note" {
+  (play, dressed) = each((samples.crown, 2), (samples.directed_crown, 1))
+  blues = cards(samples.blue_set)
+  var game = game_owning(blues[..2], blues[2..], play: play)
+  _ = game.draft(0)
+
+  hint = find(game) else panic("there's no hint")
+  expect finished_roles(hint.plan).size == dressed
+  expect finished_roles(hint.plan).all(role => play.notes.by_role[role] is none)
+}

@@ -1,6 +1,6 @@
 // The plays: their characters, the scene chart that says who is on stage together, and the
 // director's notes.
-import ./garments { Kind }
+import ./garments { Kind, Theme }
 
 pub const cast_size = 6
 pub const scene_count = 5
@@ -25,8 +25,11 @@ pub type Chart = [Scene; scene_count]
 // The break that follows a scene. Like the scenes, these count from 0.
 pub type SceneBreak = Int where 0 <= it < scene_count - 1
 
+// That every piece on one role has to be of this color or period, unless the note has been struck.
+pub data Note { theme: Theme, is_struck: Bool = false }
+
 // What the director asks for. A game without notes has the defaults.
-pub data Notes { straight_on: SceneBreak? = none }
+pub data Notes { by_role: [Note?; cast_size] = [none; cast_size], straight_on: SceneBreak? = none }
 
 pub data Script { title: Text, names: [Text; cast_size] }
 pub data Play { script: Script, chart: Chart, notes: Notes = Notes {} }
@@ -58,6 +61,16 @@ pub const charts: List<Chart> = [
 ]
 
 pub fn Play.name(self, role: Role) -> Str { @script.names[role] }
+
+// Returns the color or period in this role's note, if it has one in force.
+pub fn Play.theme_for(self, role: Role) -> Theme? {
+  note = try @notes.by_role[role]
+  if note.is_struck { none } else { note.theme }
+}
+
+pub fn Play.note_text(self, role: Role, theme: Theme) -> Text {
+  "The {@name(role)} wears {theme.name()}"
+}
 
 // Returns the first scene that has both roles on stage, counting from 0.
 pub fn Play.scene_with(self, one: Role, other: Role) -> Int? {

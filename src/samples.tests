@@ -1,7 +1,7 @@
 // Short ways for tests to write garments, costumes and wardrobes.
 import ./games { Game }
 import ./garments { Costume, Garment }
-import ./plays { Notes, Play, SceneBreak }
+import ./plays { Note, Notes, Play, SceneBreak }
 import ./wardrobes { Plan, Wardrobe, empty_plan }
 
 // The Queen meets the Usurper, the Ghost and the Fool. The Usurper meets everyone but the Ghost.
@@ -12,6 +12,22 @@ pub const blue_set = "blue Greek hat, blue Deco coat, blue Tudor shoes"
 // This counts the scenes from 1, as a player does.
 pub fn straight_on_after(scene: Int) -> Play {
   Play { ..crown, notes: Notes { straight_on: SceneBreak.of(scene - 1) } }
+}
+
+// The Queen wears red, the Fool wears Tudor, and it's straight on after scene 2.
+pub const directed_crown = Play {
+  ..crown,
+  notes: Notes {
+    by_role: [
+      Note { theme: :color(:red) },
+      none,
+      none,
+      none,
+      none,
+      Note { theme: :period(:tudor) },
+    ],
+    straight_on: 1,
+  },
 }
 
 pub const queen = 0
@@ -42,10 +58,15 @@ pub fn wardrobe_of(owned: [Garment], play: Play = crown) -> Wardrobe {
 
 // Plays until seat 0 has drafted just these garments, has laid down `plan` and is to draft again,
 // facing `offered`.
-pub fn game_owning(owned: [Garment], offered: [Garment] = [], plan: Plan = empty_plan) -> Game {
+pub fn game_owning(
+  owned: [Garment],
+  offered: [Garment] = [],
+  plan: Plan = empty_plan,
+  play: Play = crown,
+) -> Game {
   // A rehearsal shows which places in the stock those garments have to be put in.
   deck = garments.deck()
-  rehearsal = after_rounds(deck, owned.size, empty_plan)
+  rehearsal = after_rounds(play, deck, owned.size, empty_plan)
   drafted =
     rehearsal.wardrobes[0].garments + [0, 1, 2].filter_map(hook => rehearsal.rack.offer(0, hook))
   var stock = copy deck
@@ -54,12 +75,12 @@ pub fn game_owning(owned: [Garment], offered: [Garment] = [], plan: Plan = empty
     stock.swap(from, deck.find(drafted[at]) else panic("it's in the deck"))
   }
 
-  after_rounds(stock, owned.size, plan)
+  after_rounds(play, stock, owned.size, plan)
 }
 
 // Nobody is dressed until seat 0's last turn.
-fn after_rounds(stock: [Garment], rounds: Int, last_plan: Plan) -> Game {
-  var game = Game.new([crown, crown], stock, 0)
+fn after_rounds(play: Play, stock: [Garment], rounds: Int, last_plan: Plan) -> Game {
+  var game = Game.new([play, crown], stock, 0)
   for turn in 0..2 * rounds {
     _ = game.draft(0)
     plan = if turn == 2 * (rounds - 1) { last_plan } else { empty_plan }

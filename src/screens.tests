@@ -28,8 +28,8 @@ pub fn started(seed: Int, computer: rival.Skill? = none) -> App {
 }
 
 // The Larks own these garments, have dressed nobody and are about to draft from `offered`.
-pub fn app_owning(owned: Str, offered: Str) -> App {
-  App { ..started(1), game: samples.game_owning(cards(owned), cards(offered)) }
+pub fn app_owning(owned: Str, offered: Str, play: Play = samples.crown) -> App {
+  App { ..started(1), game: samples.game_owning(cards(owned), cards(offered), play: play) }
 }
 
 // Returns the app before each draft of a game between two people, and at its end. They take any

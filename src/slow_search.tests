@@ -33,7 +33,8 @@ fn most_by_trying(
   var options: List<List<Garment>> = [[]]
   for kind in Kind.all {
     if not calls_for(role, kind) { continue }
-    pieces = wardrobe.garments.filter(piece => piece.kind == kind)
+    pieces =
+      wardrobe.garments.filter(piece => piece.kind == kind and may_wear(wardrobe.play, role, piece))
     options = options.flat_map(outfit => pieces.map(piece => outfit + [piece]))
   }
 
@@ -68,4 +69,11 @@ fn changes_hands(play: Play, worn: [List<Garment>], outfit: List<Garment>) -> Bo
         other => other < worn.size and worn[other].any(piece => outfit.has(piece))
       )
   })
+}
+
+fn may_wear(play: Play, role: Int, piece: Garment) -> Bool {
+  note = play.notes.by_role[role] else return true
+  note.is_struck
+    or note.theme == :color(piece.look.color)
+    or note.theme == :period(piece.look.period)
 }

@@ -344,3 +344,33 @@ test "q quits from a window that's too small" {
   _ = render(edit session, edit app)
   expect session.has_quit()
 }
+
+test "a turn can't end with a note broken, and the refusal names it and changes nothing" {
+  var app = app_owning("blue Greek coat, blue Greek shoes", "red Greek hat", samples.directed_crown)
+  (keys, worn) = each(
+    ("1 1 1 1", "red Greek hat, blue Greek coat, blue Greek shoes"),
+    ("1{right} 1", "blue Greek coat"),
+  )
+  _ = type_keys(edit app, keys)
+  before = copy app
+  expect type_keys(edit app, "\r").contains("That breaks a director's note: The Queen wears red.")
+  expect app.game == before.game and app.fitting == before.fitting
+  expect app.fitting[queen] == costume_of(worn)
+
+  app.kind = :hat
+  _ = type_keys(edit app, "u 1\r")
+  expect app.game.turn == 1 and app.game.wardrobes[0].plan[queen] == costume_of("red Greek hat")
+}
+
+test "the picker warns that a straight-on would take a garment from a finished costume" {
+  blues = cards(samples.blue_set)
+  var plan = empty_plan
+  plan[samples.usurper] = costume_of(samples.blue_set)
+  game = samples.game_owning(blues, cards("gold Deco coat"), plan, samples.directed_crown)
+  var app = App { ..started(1), game }
+  _ = type_keys(edit app, "1")
+  (app.role, app.kind) = (ghost, :hat)
+  expect type_keys(edit app, " ").contains("taken from Usurper")
+  expect type_keys(edit app, " ").contains("That takes the hat from the Usurper.")
+  expect type_keys(edit app, "\r").contains("The Usurper's costume was finished.")
+}

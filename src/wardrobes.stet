@@ -1,6 +1,6 @@
 // One company's garments, and the costumes that it has laid down. Every change to those goes
 // through `rearrange`.
-import ./garments { Costume, Garment, Kind, is_matching }
+import ./garments { Costume, Garment, Kind, Theme, is_matching }
 import ./plays { Play, Role, calls_for, cast_size }
 
 // Each role's costume.
@@ -15,6 +15,7 @@ pub type Wardrobe {
 }
   claim has_no_clash(@play, @plan)
   claim every role in 0..cast_size { is_valid(@garments, role, @plan[role]) }
+  claim every role in 0..cast_size { obeys_note(@play, role, @plan[role]) }
 
 // No garment is worn by two characters in the same scene, or changes hands across a straight-on.
 pub spec fn has_no_clash(play: Play, plan: Plan) -> Bool {
@@ -39,6 +40,23 @@ pub spec fn is_valid(owned: [Garment], role: Role, costume: Costume) -> Bool {
   is_matching(costume) and every garment: Garment {
     if costume.has(garment) { owned.has(garment) and calls_for(role, garment.kind) }
   }
+}
+
+// If the role has a note in force, every piece has its color or its period.
+pub spec fn obeys_note(play: Play, role: Role, costume: Costume) -> Bool {
+  every kind: Kind {
+    if play.notes.by_role[role] is some(note) and costume.look(kind) is some(look) {
+      note.is_struck or note.theme == :color(look.color) or note.theme == :period(look.period)
+    }
+  }
+}
+
+// Returns the color or period that this role has to wear, if the costume has a piece without it.
+pub fn broken_note(play: Play, role: Role, costume: Costume) -> Theme? {
+  claim (result is none) == obeys_note(play, role, costume)
+
+  theme = try play.theme_for(role)
+  if costume.follows(theme) { none } else { theme }
 }
 
 // Returns whether the role has every piece that it calls for.
@@ -69,6 +87,7 @@ pub spec fn Wardrobe.copies(self, garment: Garment) -> Int {
 
 // Why a rearrangement can't stand.
 pub type Fault =
+  | off_note(Role, Theme)
   | clash(Role, Role, Garment)
   | mismatched(Role)
   | not_owned(Garment)
@@ -78,6 +97,7 @@ pub type Fault =
 pub spec fn Wardrobe.allows(self, plan: Plan) -> Bool {
   has_no_clash(@play, plan) and every role in 0..cast_size {
     is_valid(@garments, role, plan[role])
+      and obeys_note(@play, role, plan[role])
       and if is_finished(@plan, role) { is_finished(plan, role) }
   }
 }
@@ -86,6 +106,7 @@ pub spec fn Wardrobe.allows(self, plan: Plan) -> Bool {
 pub spec fn Wardrobe.allows_with(self, extra: Garment, plan: Plan) -> Bool {
   has_no_clash(@play, plan) and every role in 0..cast_size {
     is_valid(@garments + [extra], role, plan[role])
+      and obeys_note(@play, role, plan[role])
       and if is_finished(@plan, role) { is_finished(plan, role) }
   }
 }
@@ -93,6 +114,8 @@ pub spec fn Wardrobe.allows_with(self, extra: Garment, plan: Plan) -> Bool {
 // The plan really has this fault, in the roles and the garment that it names.
 spec fn Wardrobe.has_fault(self, plan: Plan, fault: Fault) -> Bool {
   match fault {
+    :off_note(role, theme) =>
+      @play.notes.by_role[role]?.theme == theme and not obeys_note(@play, role, plan[role])
     :clash(one, other, garment) =>
       @play.keeps_apart(one, other) and plan[one].has(garment) and plan[other].has(garment)
     :mismatched(role) => not is_matching(plan[role])
@@ -106,6 +129,11 @@ spec fn Wardrobe.has_fault(self, plan: Plan, fault: Fault) -> Bool {
 pub fn Wardrobe.fault(self, plan: Plan) -> Fault? {
   claim (result is none) == @allows(plan)
   claim if result is some(fault) { @has_fault(plan, fault) }
+
+  // Notes come first, so that a refusal names one that's broken, whatever else is wrong.
+  for role in 0..cast_size {
+    if broken_note(@play, role, plan[role]) is some(theme) { return Fault.off_note(role, theme) }
+  }
 
   for role in 0..cast_size {
     if @costume_fault(role, plan[role]) is some(fault) { return fault }

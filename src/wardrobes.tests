@@ -83,3 +83,25 @@ test "putting a garment on takes it from a role on either side of a straight-on"
   put_on(samples.straight_on_after(2), edit plan, role, card("blue Greek hat"))
   expect plan == plan_of([(wearer, "blue Deco coat, blue Tudor shoes"), (role, "blue Greek hat")])
 }
+
+test "every piece has to obey its role's note, whether or not the costume is finished" {
+  greeks = "red Greek hat, blue Greek coat, blue Greek shoes"
+  var wardrobe = wardrobe_of(cards("{greeks}, blue Tudor shoes"), samples.directed_crown)
+  expect wardrobe.rearrange(plan_of([(queen, each(greeks, "blue Greek coat"))])) fails :off_note(
+    0,
+    :color(:red),
+  )
+  expect wardrobe.rearrange(plan_of([(fool, "red Greek hat")])) fails :off_note(5, :period(:tudor))
+  expect wardrobe.plan == empty_plan
+
+  wardrobe.rearrange(plan_of([(queen, "red Greek hat"), (fool, "blue Tudor shoes")]))
+  wardrobe.rearrange(plan_of([(usurper, greeks)]))
+}
+
+test "a broken note is named ahead of a mismatch, or a costume that it has left undone" {
+  var wardrobe = wardrobe_of(cards("{reds}, blue Deco hat"), samples.directed_crown)
+  wardrobe.rearrange(plan_of([(queen, reds)]))
+  plan =
+    plan_of([(queen, "red Tudor hat, red Deco coat"), (fool, "blue Deco hat, red Greek shoes")])
+  expect wardrobe.fault(plan) == :off_note(fool, :period(:tudor))
+}

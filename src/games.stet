@@ -1,7 +1,8 @@
 // A whole game. On its turn, a company drafts one garment and then lays down a plan.
 import random
+import ./director
 import ./garments { Garment }
-import ./plays { Play, cast_size }
+import ./plays { Play, Role, cast_size }
 import ./racks { Hook, Rack, Seat, opposite }
 import ./wardrobes { Plan, Wardrobe, is_finished }
 
@@ -33,6 +34,15 @@ pub type Game {
       and @wardrobes[1].plan.any(costume => costume.has(garment)))
   }
 
+  // A note is struck exactly when the other company has hoarded what it asks for.
+  claim every seat: Seat {
+    every role: Role {
+      if @wardrobes[seat].play.notes.by_role[role] is some(note) {
+        note.is_struck == director.is_hoarded(@wardrobes[1 - seat].garments, role, note.theme)
+      }
+    }
+  }
+
   claim if @phase is :drafting { @rack.has_offer(@turn) }
   claim if @phase is :dressing { @rack.is_bare() or @rack.has_offer(opposite(@turn)) }
   claim if @phase is :drawn { @rack.is_bare() }
@@ -49,6 +59,7 @@ pub fn Game.deal(edit rng: random.Rng, first: Seat) -> Game {
 pub fn Game.new(bill: [Play; 2], stock: [Garment], first: Seat) -> Game {
   proved require stock.size == garments.deck_size
   proved require every garment: Garment { stock.count(card => card == garment) == 1 }
+  proved require every play in bill { play.notes.are_all_in_force() }
   claim result.turn == first and result.phase is :drafting
   claim every seat in 0..2 {
     result.wardrobes[seat].play == bill[seat] and result.wardrobes[seat].garments.is_empty()
@@ -63,8 +74,8 @@ pub fn Game.new(bill: [Play; 2], stock: [Garment], first: Seat) -> Game {
 
 pub fn Game.is_over(self) -> Bool { @phase is :won | :drawn }
 
-// Gives the garment on this hook to the company whose turn it is. Returns none if the hook is
-// empty, or it isn't the time to draft.
+// Gives the garment on this hook to the company whose turn it is, which may strike the other's
+// notes. Returns none if the hook is empty, or it isn't the time to draft.
 pub fn Game.draft(edit self, hook: Hook) -> Garment? {
   claim result == if old @phase is :drafting { (old @rack).offer(@turn, hook) } else { none }
   claim if result is some(garment) {
@@ -87,13 +98,26 @@ pub fn Game.draft(edit self, hook: Hook) -> Garment? {
 
   claim @wardrobes[@turn].play == (old @wardrobes)[@turn].play
   claim @turn == old @turn and @wardrobes[@turn].plan == (old @wardrobes)[@turn].plan
-  claim @wardrobes[opposite(@turn)] == (old @wardrobes)[opposite(@turn)]
+  claim has_only_lost_notes(
+    (old @wardrobes)[opposite(@turn)],
+    @wardrobes[opposite(@turn)],
+    @wardrobes[@turn].garments,
+  )
 
   if @phase is not :drafting { return none }
   garment = try @rack.draft(@turn, hook)
   @wardrobes[@turn].add(garment)
+  @wardrobes[opposite(@turn)].strike_notes(@wardrobes[@turn].garments)
   @phase = :dressing
   garment
+}
+
+// Nothing of a company's has changed, except that the notes that its rival hoards are struck.
+spec fn has_only_lost_notes(before: Wardrobe, after: Wardrobe, rival_owns: [Garment]) -> Bool {
+  after.garments == before.garments
+    and after.plan == before.plan
+    and after.play == Play { ..before.play, notes: after.play.notes }
+    and director.has_relented(before.play.notes, after.play.notes, rival_owns)
 }
 
 // Lays down the plan and ends the turn, or fails with the reason that the plan can't stand.

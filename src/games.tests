@@ -1,5 +1,5 @@
 import ./garments { Costume, Kind, Look }
-import ./samples { costume_of, crown, queen }
+import ./samples { costume_of, crown, fool, queen }
 import ./wardrobes { empty_plan }
 
 fn dealt(seed: Int) -> Game {
@@ -79,4 +79,52 @@ test "deals use every chart and every play, and the rack is shuffled" {
   expect plays.charts.all(chart => deals.any(game => game.wardrobes[0].play.chart == chart))
   expect plays.scripts.all(script => deals.any(game => game.wardrobes[0].play.script == script))
   expect deals.all(game => deals.count(other => other.rack == game.rack) == 1)
+}
+
+fn Game.struck(self, seat: Seat) -> List<Role> {
+  plays.roles.filter(role => @wardrobes[seat].play.notes.by_role[role]?.is_struck == true)
+}
+
+const red_hats = "red Greek hat, red Rococo hat, red Deco hat"
+const tudor_hats = "gold Tudor hat, green Tudor hat, blue Tudor hat"
+
+// What the Owls own, what they then take, and whose notes that strikes.
+const hoards: List<(Text, Text, List<Role>)> = [
+  (red_hats, "red Tudor hat", [queen]),
+  (tudor_hats, "red Tudor hat", [fool]),
+  ("{red_hats}, {tudor_hats}", "red Tudor hat", [queen, fool]),
+  ("red Greek shoes, red Tudor shoes, red Deco shoes", "red Rococo shoes", [queen]),
+  ("gold Tudor coat, green Tudor coat, blue Tudor coat", "red Tudor coat", []),
+  (red_hats, "red Tudor coat", []),
+]
+
+test "the rival's fourth of a kind strikes a note at once, if its role calls for that kind" {
+  (hoard, taken, struck) = each(hoards)
+  var game = samples.owls_hoarding(hoard, taken)
+  expect game.struck(0) == []
+  expect game.draft(0) == samples.card(taken)
+  expect game.struck(0) == struck and game.wardrobes[0].play.notes.straight_on == 1
+}
+
+test "a company's own fourth of a kind doesn't strike its note" {
+  var game = samples.game_owning(
+    samples.cards(red_hats),
+    samples.cards("red Tudor hat"),
+    play: samples.directed_crown,
+  )
+  for _ in 0..2 {
+    game.draft_any()
+    game.lay_down(empty_plan)
+    expect game.wardrobes[0].play == samples.directed_crown
+  }
+}
+
+test "a note that's struck binds nobody for the rest of the game" {
+  var game = samples.owls_hoarding(red_hats, "red Tudor hat"), plan = empty_plan
+  plan[queen] = costume_of(samples.blue_set)
+  while not game.is_over() {
+    game.draft_any()
+    game.lay_down(if game.turn == 0 { plan } else { empty_plan })
+    expect game.struck(0).has(queen)
+  }
 }

@@ -96,3 +96,13 @@ test "the blue set dresses two roles without notes, and with them one who has no
   expect finished_roles(hint.plan).size == dressed
   expect finished_roles(hint.plan).all(role => play.notes.by_role[role] is none)
 }
+
+test "once the Queen's note is struck, the blue set dresses her and one more" {
+  // The Larks' fourth garment matches nothing.
+  hoard = "red Greek hat, red Rococo hat, red Deco hat"
+  var game = samples.owls_hoarding(hoard, "red Tudor hat", "{samples.blue_set}, gold Rococo hat")
+  expect dresser.most_dressed(game.wardrobes[0]) == 1
+  _ = game.draft(0)
+  dressed = finished_roles(dresser.fullest_plan(game.wardrobes[0]))
+  expect dressed == [samples.queen, samples.herald] or dressed == [samples.queen, samples.page]
+}

@@ -31,6 +31,12 @@ pub data Note { theme: Theme, is_struck: Bool = false }
 // What the director asks for. A game without notes has the defaults.
 pub data Notes { by_role: [Note?; cast_size] = [none; cast_size], straight_on: SceneBreak? = none }
 
+pub spec fn Notes.are_all_in_force(self) -> Bool {
+  every role: Role {
+    if @by_role[role] is some(note) { not note.is_struck }
+  }
+}
+
 pub data Script { title: Text, names: [Text; cast_size] }
 pub data Play { script: Script, chart: Chart, notes: Notes = Notes {} }
 

@@ -65,17 +65,41 @@ pub fn game_owning(
   play: Play = crown,
 ) -> Game {
   // A rehearsal shows which places in the stock those garments have to be put in.
-  deck = garments.deck()
-  rehearsal = after_rounds(play, deck, owned.size, empty_plan)
+  rehearsal = after_rounds(play, garments.deck(), owned.size, empty_plan)
   drafted =
     rehearsal.wardrobes[0].garments + [0, 1, 2].filter_map(hook => rehearsal.rack.offer(0, hook))
+  after_rounds(play, stacked(owned.list() + offered.list(), drafted), owned.size, plan)
+}
+
+// Plays until the Owls have drafted `hoard` and are to draft again, facing `offered`. The Larks
+// play `directed_crown`, and have drafted one more garment than the Owls, starting with
+// `larks_own`.
+pub fn owls_hoarding(hoard: Str, offered: Str, larks_own: Str = blue_set) -> Game {
+  rounds = cards(hoard).size
+  rehearsal = at_owls_turn(garments.deck(), rounds)
+  drafted = rehearsal.wardrobes[0].garments[..cards(larks_own).size].list()
+    + rehearsal.wardrobes[1].garments
+    + [0, 1, 2].filter_map(hook => rehearsal.rack.offer(1, hook))
+  at_owls_turn(stacked(cards("{larks_own}, {hoard}, {offered}"), drafted), rounds)
+}
+
+fn at_owls_turn(stock: [Garment], rounds: Int) -> Game {
+  var game = after_rounds(directed_crown, stock, rounds, empty_plan)
+  _ = game.draft(0)
+  game.lay_down(empty_plan) catch _ { panic("the plan doesn't stand") }
+  game
+}
+
+// Returns the deck with each of `wanted` in the place of the corresponding one of `drafted`.
+fn stacked(wanted: [Garment], drafted: [Garment]) -> List<Garment> {
+  deck = garments.deck()
   var stock = copy deck
-  for at, garment in owned.list() + offered.list() {
+  for at, garment in wanted {
     from = stock.find(garment) else panic("it's in the deck")
     stock.swap(from, deck.find(drafted[at]) else panic("it's in the deck"))
   }
 
-  after_rounds(play, stock, owned.size, plan)
+  stock
 }
 
 // Nobody is dressed until seat 0's last turn.

@@ -1,5 +1,6 @@
 // One company's garments, and the costumes that it has laid down. Every change to those goes
 // through `rearrange`.
+import ./director
 import ./garments { Costume, Garment, Kind, Theme, is_matching }
 import ./plays { Play, Role, calls_for, cast_size }
 
@@ -80,6 +81,10 @@ pub fn finished_roles(plan: Plan) -> List<Role> {
 pub fn Wardrobe.new(play: Play) -> Wardrobe { Wardrobe { play } }
 
 pub fn Wardrobe.add(edit self, garment: Garment) { @garments.push(garment) }
+
+pub fn Wardrobe.strike_notes(edit self, rival_owns: [Garment]) {
+  director.relent(edit @play.notes, rival_owns)
+}
 
 pub spec fn Wardrobe.copies(self, garment: Garment) -> Int {
   @garments.count(owned => owned == garment)

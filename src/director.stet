@@ -1,0 +1,48 @@
+// When the director strikes a note.
+import ./garments { Color, Garment, Kind, Look, Period, Theme }
+import ./plays { Note, Notes, Role, calls_for, cast_size }
+
+// The rival owns every garment of this color or period, of some kind that the role calls for.
+pub spec fn is_hoarded(rival_owns: [Garment], role: Role, theme: Theme) -> Bool {
+  any kind: Kind {
+    calls_for(role, kind) and every look: Look {
+      if theme == :color(look.color) or theme == :period(look.period) {
+        rival_owns.has(Garment { kind, look })
+      }
+    }
+  }
+}
+
+fn has_all_four(owned: [Garment], kind: Kind, theme: Theme) -> Bool {
+  match theme {
+    :color(color) =>
+      Period.all.all(period => owned.has(Garment { kind, look: Look { color, period } }))
+    :period(period) =>
+      Color.all.all(color => owned.has(Garment { kind, look: Look { color, period } }))
+  }
+}
+
+// The notes are the same but for those that are hoarded, which are struck. None has come back.
+pub spec fn has_relented(before: Notes, after: Notes, rival_owns: [Garment]) -> Bool {
+  after.straight_on == before.straight_on and every role: Role {
+    if before.by_role[role] is some(was) {
+      after.by_role[role] is some(note)
+        and note.theme == was.theme
+        and note.is_struck == (was.is_struck or is_hoarded(rival_owns, role, was.theme))
+    } else {
+      after.by_role[role] is none
+    }
+  }
+}
+
+// Strikes each note that the other company's garments have made impossible to obey.
+pub fn relent(edit notes: Notes, rival_owns: [Garment]) {
+  claim has_relented(old notes, notes, rival_owns)
+
+  for role in 0..cast_size {
+    edit note = notes.by_role[role] else continue
+    if Kind.all.any(kind => calls_for(role, kind) and has_all_four(rival_owns, kind, note.theme)) {
+      note.is_struck = true
+    }
+  }
+}

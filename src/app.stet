@@ -28,6 +28,8 @@ pub data App {
   first: Seat = 0,
   // The computer plays the Owls. Without it, two people share the keyboard.
   computer: Skill? = none,
+  // Whether games are played with director's notes.
+  has_notes: Bool = false,
   // The plan that's being worked on. It's laid down when the turn ends.
   fitting: Plan = empty_plan,
   role: Role = 0,
@@ -50,6 +52,13 @@ pub fn App.new(seed: Int) -> App {
 }
 
 pub fn App.start(edit self, computer: Skill?) {
+  if @has_notes {
+    // Notes have a generator of their own, so that they don't change the deals of later games.
+    var spare = copy @rng
+    var rng = random.new(spare.next())
+    @game.deal_notes(edit rng)
+  }
+
   @computer = computer
   @dialog = :closed
   @say("The {@company()} go first.{if computer is none { "" } else { " You are the Larks." }}")

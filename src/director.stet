@@ -1,6 +1,35 @@
-// When the director strikes a note.
+// How the director's notes are dealt, and when one is struck.
+import random
 import ./garments { Color, Garment, Kind, Look, Period, Theme }
-import ./plays { Note, Notes, Role, calls_for, cast_size }
+import ./plays { Note, Notes, Play, Role, SceneBreak, calls_for, cast_size }
+
+// Returns each company's notes, for two plays that have this one's chart.
+pub fn deal(edit rng: random.Rng, play: Play) -> [Notes; 2] {
+  claim every notes in result { notes.are_all_in_force() }
+
+  rows = rng.sample(plays.roles, 2)
+  colors = rng.sample(Color.all, 2)
+  periods = rng.sample(Period.all, 2)
+  breaks: [SceneBreak; plays.scene_count - 1] = [0, 1, 2, 3]
+  straight_on = rng.choice(breaks.filter(scene => leaves_sharing(play, scene)))
+    else panic("every chart has a break that it can do without")
+
+  var both = [Notes { straight_on }; 2]
+  for seat in 0..2 {
+    both[seat].by_role[rows[0]] = Note { theme: :color(colors[seat]) }
+    both[seat].by_role[rows[1]] = Note { theme: :period(periods[seat]) }
+  }
+
+  both
+}
+
+// Returns whether some two roles could still share a garment, with a straight-on here.
+fn leaves_sharing(play: Play, straight_on: SceneBreak) -> Bool {
+  hurried = Play { ..play, notes: Notes { straight_on } }
+  plays.roles.any(
+    one => plays.roles.any(other => one != other and not hurried.keeps_apart(one, other))
+  )
+}
 
 // The rival owns every garment of this color or period, of some kind that the role calls for.
 pub spec fn is_hoarded(rival_owns: [Garment], role: Role, theme: Theme) -> Bool {

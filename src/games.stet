@@ -72,6 +72,15 @@ pub fn Game.new(bill: [Play; 2], stock: [Garment], first: Seat) -> Game {
   }
 }
 
+// Deals each company its director's notes, before the first draft.
+pub fn Game.deal_notes(edit self, edit rng: random.Rng) {
+  require @wardrobes[0].garments.is_empty() and @wardrobes[1].garments.is_empty()
+
+  [larks, owls] = director.deal(edit rng, @wardrobes[0].play)
+  @wardrobes[0].give_notes(larks)
+  @wardrobes[1].give_notes(owls)
+}
+
 pub fn Game.is_over(self) -> Bool { @phase is :won | :drawn }
 
 // Gives the garment on this hook to the company whose turn it is, which may strike the other's

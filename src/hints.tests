@@ -37,6 +37,7 @@ test "the check rejects the wrong hook, an idle garment, a missing one and a pla
 test "following every hint is legal, and leaves nobody who could still be dressed" (seed: Int) {
   var rng = random.new(seed)
   var game = Game.deal(edit rng, 0)
+  if each(false, true) { game.deal_notes(edit rng) }
   while not game.is_over() {
     hint = find(game)
     if game.draft(hint?.pick?.hook else rng.below(hook_count)) is none { continue }
@@ -62,6 +63,7 @@ test "a hint changes a finished costume only if every move that's as good would"
   set_time_limit(120s)
   var rng = random.new(seed)
   var game = Game.deal(edit rng, 0)
+  if each(false, true) { game.deal_notes(edit rng) }
   while not game.is_over() {
     wardrobe = game.wardrobes[game.turn]
     hint = find(game) else Hint { pick: none, plan: wardrobe.plan }

@@ -21,8 +21,8 @@ pub const escape = "\x1b"
 // The smallest window, the sizes on each side of where the layout spreads out, and a large one.
 pub const windows: List<(Int, Int)> = [(80, 24), (81, 27), (80, 28), (133, 51)]
 
-pub fn started(seed: Int, computer: rival.Skill? = none) -> App {
-  var app = App.new(seed)
+pub fn started(seed: Int, computer: rival.Skill? = none, has_notes: Bool = false) -> App {
+  var app = App { ..App.new(seed), has_notes }
   app.start(computer)
   app
 }
@@ -34,8 +34,8 @@ pub fn app_owning(owned: Str, offered: Str, play: Play = samples.crown) -> App {
 
 // Returns the app before each draft of a game between two people, and at its end. They take any
 // garment. If they never dress anyone, the game goes on until the rack is bare.
-pub fn turns(seed: Int, they_dress: Bool) -> List<App> {
-  var app = started(seed), rng = random.new(seed)
+pub fn turns(seed: Int, they_dress: Bool, has_notes: Bool = false) -> List<App> {
+  var app = started(seed, none, has_notes), rng = random.new(seed)
   var seen: List<App> = [app]
   while not app.game.is_over() {
     app.press(:char(['1', '2', '3'][rng.below(3)]))

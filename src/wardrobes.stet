@@ -2,7 +2,7 @@
 // through `rearrange`.
 import ./director
 import ./garments { Costume, Garment, Kind, Theme, is_matching }
-import ./plays { Play, Role, calls_for, cast_size }
+import ./plays { Notes, Play, Role, calls_for, cast_size }
 
 // Each role's costume.
 pub type Plan = [Costume; cast_size]
@@ -81,6 +81,12 @@ pub fn finished_roles(plan: Plan) -> List<Role> {
 pub fn Wardrobe.new(play: Play) -> Wardrobe { Wardrobe { play } }
 
 pub fn Wardrobe.add(edit self, garment: Garment) { @garments.push(garment) }
+
+pub fn Wardrobe.give_notes(edit self, notes: Notes) {
+  require @garments.is_empty()
+
+  @play.notes = notes
+}
 
 pub fn Wardrobe.strike_notes(edit self, rival_owns: [Garment]) {
   director.relent(edit @play.notes, rival_owns)

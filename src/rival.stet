@@ -51,11 +51,12 @@ fn prospects(game: Game, dressed: Size) -> Int {
     .sum(garment => most_dressed_with(game.wardrobes[game.turn], garment) - dressed)
 }
 
-// Returns the most roles that the other company could dress on its next turn. The garment that has
-// just come out of the trunk is left out, since it couldn't be seen before the draft.
+// Returns the most roles that the other company could dress on its next turn, under the notes that
+// the draft has left in force. The garment that has just come out of the trunk is left out, since
+// it couldn't be seen before the draft.
 fn best_reply(before: Game, after: Game) -> Size {
   other = opposite(before.turn)
-  wardrobe = before.wardrobes[other]
+  wardrobe = after.wardrobes[other]
   var most = most_dressed(wardrobe)
   for hook in 0..hook_count {
     garment = after.rack.offer(other, hook) else continue

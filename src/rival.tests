@@ -4,9 +4,10 @@ import ./samples { card, cards, crown, game_owning }
 import ./screens
 
 // Returns the game at its end. The first skill is seat 0's.
-fn play_out(seed: Int, skills: [Skill; 2], first: Seat) -> Game {
+fn play_out(seed: Int, skills: [Skill; 2], first: Seat, has_notes: Bool) -> Game {
   var rng = random.new(seed)
   var game = Game.deal(edit rng, first)
+  if has_notes { game.deal_notes(edit rng) }
   while not game.is_over() {
     expect game.draft(choose(game, skills[game.turn])) is not none
     game.lay_down(dresser.fullest_plan(game.wardrobes[game.turn]))
@@ -22,7 +23,8 @@ test "either skill takes the garment that completes a costume" {
 
 test "a master beats an apprentice in most games" {
   set_time_limit(120s)
-  ends = List.filled_by(40, seed => play_out(seed, [:master, :apprentice], seed % 2))
+  has_notes = each(false, true)
+  ends = List.filled_by(40, seed => play_out(seed, [:master, :apprentice], seed % 2, has_notes))
   expect ends.all(game => game.phase is :won)
   expect ends.count(game => game.turn == 0) >= 26
 }
@@ -58,15 +60,15 @@ fn gives_away_win(game: Game, hook: Hook) -> Bool {
   _ = after.draft(hook)
   [0, 1, 2]
     .filter_map(offered => after.rack.offer(1 - game.turn, offered))
-    .any(garment => game.rack.shows(garment) and would_win(game.wardrobes[1 - game.turn], garment))
+    .any(garment => game.rack.shows(garment) and would_win(after.wardrobes[1 - game.turn], garment))
 }
 
 test "the computer never misses a win, and a master gives one away only if every hook would" {
   set_time_limit(120s)
-  skill = each(Skill.all)
+  (skill, has_notes) = (each(Skill.all), each(false, true))
   var dodges = 0
   for seed in 0..20 {
-    for app in screens.turns(seed, they_dress: true) {
+    for app in screens.turns(seed, they_dress: true, has_notes: has_notes) {
       game = app.game
       if game.is_over() { continue }
       hooks = [0, 1, 2].filter(hook => game.rack.offer(game.turn, hook) is not none)
@@ -94,4 +96,27 @@ test "the computer takes from a hook that has a garment, down to the last one" {
     if app.game.is_over() { continue }
     expect app.game.rack.offer(app.game.turn, choose(app.game, skill)) is not none
   }
+}
+
+test "a master counts the role that the player would gain from a note that its draft strikes" {
+  // The Larks' blue set dresses one role under their notes, and two once the Queen's is struck.
+  game = samples.owls_hoarding(
+    "red Greek hat, red Rococo hat, red Deco hat",
+    "green Rococo hat, gold Greek hat, red Tudor hat",
+    "{samples.blue_set}, gold Rococo hat",
+  )
+  var after = copy game
+  _ = after.draft(2)
+  expect most_dressed(game.wardrobes[0]) == 1 and best_reply(game, after) == 2
+}
+
+test "a master doesn't count a role that the player's notes rule out" {
+  game = samples.owls_hoarding(
+    "red Greek hat, red Rococo hat, red Deco hat",
+    "green Rococo hat, gold Greek hat, green Greek hat",
+    "{samples.blue_set}, gold Rococo hat",
+  )
+  var after = copy game
+  _ = after.draft(2)
+  expect best_reply(game, after) == 1
 }

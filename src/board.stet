@@ -3,7 +3,7 @@ import extra/tui { Frame, Style }
 import ./games { Game }
 import ./garments { Color, Garment, Kind, Look, Period }
 import ./paint { accent, dyed, faint, plain, strong }
-import ./plays { Play, Role, calls_for, cast_size }
+import ./plays { Notes, Play, Role, calls_for, cast_size }
 import ./racks { Place, Seat, hook_count, opposite, place_facing, section_count }
 import ./wardrobes { Plan, Wardrobe, finished_roles, is_finished }
 
@@ -122,53 +122,92 @@ pub fn collection(wardrobe: Wardrobe, seat: Seat) -> Frame {
   frame
 }
 
-fn kind_column(kind: Kind) -> Int { 25 + 14 * Int(kind) }
+// The columns of a cast. There's no spare row on the screen, so notes go beside the roles' names.
+table Layout | chart: Int | costumes: Int | status: Int | width: Int {
+  usual      | 13         | 25            | 67          | 76
+  with_notes | 17         | 28            | 69          | 77
+}
 
-const status_column = 67
+fn Layout.of_play(play: Play) -> Layout {
+  if play.has_notes() { :with_notes } else { :usual }
+}
 
-// The scene chart, with each role's costume in this plan beside it.
+fn Layout.scene_column(self, scene: Int) -> Int { @chart + 2 * scene }
+fn Layout.kind_column(self, kind: Kind) -> Int { @costumes + 14 * Int(kind) }
+
+// The scene chart and any notes, with each role's costume in this plan beside it.
 pub fn cast(wardrobe: Wardrobe, plan: Plan, heading: Str) -> Frame {
   play = wardrobe.play
-  var frame = Frame.new((76, 1 + cast_size))
+  layout = Layout.of_play(play)
+  var frame = Frame.new((layout.width, 1 + cast_size))
   frame.put(0, 0, heading, strong)
-  frame.put(7, 0, "scene 1 2 3 4 5", plain)
-  for kind in Kind.all { frame.put(kind_column(kind), 0, kind.name, plain) }
+  frame.put(layout.chart - "scene ".size, 0, "scene 1 2 3 4 5", plain)
+  for kind in Kind.all { frame.put(layout.kind_column(kind), 0, kind.name, plain) }
 
   for role in plays.roles {
     row = 1 + role
     frame.put(1, row, play.name(role), plain)
     for number, scene in play.chart {
       (mark, style) = if scene.has(role) { ("●", plain) } else { ("·", faint) }
-      frame.put(13 + 2 * number, row, mark, style)
+      frame.put(layout.scene_column(number), row, mark, style)
     }
 
     for kind in Kind.all {
       (text, style) = piece(plan, role, kind)
-      frame.put(kind_column(kind), row, text, style)
+      frame.put(layout.kind_column(kind), row, text, style)
     }
 
-    if not plan[role].matches() {
-      frame.put(status_column, row, "mismatch", paint.warning)
+    if wardrobes.broken_note(play, role, plan[role]) is not none {
+      frame.put(layout.status, row, "off note", paint.warning)
+    } else if not plan[role].matches() {
+      frame.put(layout.status, row, "mismatch", paint.warning)
     } else if is_finished(plan, role) and plan[role].theme() is some(theme) {
-      frame.put(status_column, row, "✓ {theme.name()}", strong)
+      frame.put(layout.status, row, "✓ {theme.name()}", strong)
     } else if is_finished(wardrobe.plan, role) {
-      frame.put(status_column, row, "undone", paint.warning)
+      frame.put(layout.status, row, "undone", paint.warning)
     }
   }
 
+  add_notes(edit frame, play.notes)
   frame
+}
+
+fn add_notes(edit frame: Frame, notes: Notes) {
+  for role in plays.roles {
+    note = notes.by_role[role] else continue
+    style = if note.theme is :color(color) { dyed(color) } else { plain }
+    frame.put(10, 1 + role, note.theme.name(), Style {
+      ..style,
+      dim: note.is_struck,
+      strike: note.is_struck,
+    })
+
+    // Not every terminal can draw a line through text.
+    if note.is_struck { frame.put(9, 1 + role, "✗", plain) }
+  }
+
+  before = notes.straight_on else return
+  column = Layout.with_notes.scene_column(before) + 1
+  frame.put(column, 0, "»", strong)
+  for role in plays.roles { frame.put(column, 1 + role, "│", faint) }
+
+  legend = "» straight on"
+  frame.put(frame.columns - legend.char_count() - 1, 0, legend, plain)
 }
 
 // Adds the cursor to a picture of the cast, and lights up the scenes that its role is in.
 pub fn point_at(edit frame: Frame, play: Play, plan: Plan, role: Role, kind: Kind) {
+  layout = Layout.of_play(play)
   frame.put(0, 1 + role, "›{play.name(role)}", accent)
   for number, scene in play.chart {
     if not scene.has(role) { continue }
-    for other in scene { frame.put(13 + 2 * number, 1 + other, "●", accent) }
+    for other in scene {
+      frame.put(layout.scene_column(number), 1 + other, "●", accent)
+    }
   }
 
   (text, style) = piece(plan, role, kind)
-  frame.put(kind_column(kind), 1 + role, text.pad_end(12), Style {
+  frame.put(layout.kind_column(kind), 1 + role, text.pad_end(12), Style {
     color: style.color,
     reverse: true,
   })
@@ -180,7 +219,8 @@ fn piece(plan: Plan, role: Role, kind: Kind) -> (Text, Style) {
 }
 
 // Marks each piece in a picture of the cast that differs from what its role wore before.
-pub fn mark_changes(edit frame: Frame, before: Plan, after: Plan) {
+pub fn mark_changes(edit frame: Frame, play: Play, before: Plan, after: Plan) {
+  layout = Layout.of_play(play)
   for role in plays.roles {
     for kind in Kind.all {
       mark = match (before[role].look(kind), after[role].look(kind)) {
@@ -189,7 +229,7 @@ pub fn mark_changes(edit frame: Frame, before: Plan, after: Plan) {
         (was, now) => if was == now { " " } else { "*" }
       }
 
-      frame.put(kind_column(kind) - 1, 1 + role, mark, accent)
+      frame.put(layout.kind_column(kind) - 1, 1 + role, mark, accent)
     }
   }
 }

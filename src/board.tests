@@ -60,7 +60,7 @@ test "Tab in the middle of dressing shows the other company's costumes, and keep
 
 test "on every turn, the cast is that company's, and Tab shows the other's" {
   window = each(windows)
-  var apps = turns(each(0..3), they_dress: true)
+  var apps = turns(each(0..3), they_dress: true, has_notes: each(false, true))
   for edit app in apps {
     for (keys, seat) in [("", app.game.turn), ("\t", 1 - app.game.turn)] {
       wardrobe = app.game.wardrobes[seat]
@@ -170,4 +170,59 @@ test "a color's name is always in the same shade, which no other color has" {
   })
 
   expect shades.all(shade => shades.count(other => other == shade) == 1)
+}
+
+test "a cast's notes are in sight when drafting, dressing or picking, in a hint, and by Tab" {
+  var app = screens.app_owning("red Tudor hat", "red Deco coat", samples.directed_crown)
+  (keys, heading) = each(
+    ("", "Larks"),
+    ("1", "Larks"),
+    ("1 ", "Larks"),
+    ("h", "Larks"),
+    ("h", "After"),
+    ("1\r\t", "Larks"),
+  )
+  screen = type_keys(edit app, keys, each(windows))
+  expect screens.read_notes(screen, heading) == ["red", "", "", "", "", "Tudor", "1 2»3 4 5"]
+  expect screen.contains("» straight on")
+}
+
+test "on every turn, each cast has its own notes, if any, with a cross on just those that are struck" {
+  has_notes = each(false, true)
+  var apps = turns(each(0..3), they_dress: false, has_notes: has_notes)
+  for edit app in apps {
+    for (keys, seat) in [("", app.game.turn), ("\t", 1 - app.game.turn)] {
+      notes = app.game.wardrobes[seat].play.notes
+      shown = screens.read_notes(type_keys(edit app, keys), company_names[seat])
+      for role, note in notes.by_role {
+        expect shown[role].trim_prefix("✗") == (note?.theme.name() else "")
+        expect shown[role].starts_with("✗") == (note?.is_struck == true)
+      }
+
+      expect [1, 2, 3, 4].find_where(scene => shown[6].contains("{scene}»{scene + 1}"))
+        == notes.straight_on
+    }
+  }
+}
+
+test "a struck note can be told from one in force without color" {
+  game = samples.owls_hoarding("red Greek hat, red Rococo hat, red Deco hat", "red Tudor hat")
+  var app = App { ..started(1), game }
+  expect screens.read_notes(type_keys(edit app, "1\rh"), each("Larks", "After"))
+    == ["✗red", "", "", "", "", "Tudor", "1 2»3 4 5"]
+}
+
+test "the cast marks just the costume that breaks a note, and the cursor keeps to its column" {
+  greeks = "red Greek hat, blue Greek coat, blue Greek shoes"
+  var app = screens.app_owning(greeks, "red Deco hat", samples.directed_crown)
+  _ = type_keys(edit app, "1")
+  (worn, status) =
+    each((greeks, "off note"), ("blue Greek coat", "off note"), ("red Greek hat", ""))
+  app.fitting[samples.queen] = samples.costume_of(worn)
+
+  screen = screen_of(app)
+  expect read_cast(screen, "Larks").map(row => row.status) == [status, "", "", "", "", ""]
+  expect read_cast(screen, "Larks")[samples.queen].scenes == [1, 4]
+  titles = screen.lines()[screens.row_of(screen, "scene 1")]
+  expect screens.highlight(app).1 == screens.column_of(titles, "hat")
 }

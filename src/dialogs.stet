@@ -17,6 +17,7 @@ fn titled(title: Str, area: (Int, Int)) -> Frame {
 pub fn picker(app: App, selected: Size, area: (Int, Int)) -> Frame {
   var frame = titled("Which {app.kind.name} for the {app.wardrobe().play.name(app.role)}?", area)
   choices = app.choices()
+  required = app.wardrobe().play.theme_for(app.role)
   room = frame.rows - 2
   first = max(selected + 1 - room, 0)
   for at in first..min(first + room, choices.size) {
@@ -28,9 +29,12 @@ pub fn picker(app: App, selected: Size, area: (Int, Int)) -> Frame {
     var costume = app.fitting[app.role]
     costume.set(garment.kind, garment.look)
     if not costume.matches() { frame.put(24, row, "mismatch", paint.warning) }
+    if required is some(theme) and not theme.allows(garment.look) {
+      frame.put(34, row, "not {theme.name()}", paint.warning)
+    }
 
-    (note, style) = wearers(app, garment)
-    frame.put(34, row, note, style)
+    (remark, style) = wearers(app, garment)
+    frame.put(if required is none { 34 } else { 46 }, row, remark, style)
   }
 
   if first + room < choices.size { frame.put(2, frame.rows - 1, " ↓ more ", accent) }
@@ -72,7 +76,7 @@ pub fn hint(app: App, hint: Hint, area: (Int, Int)) -> Frame {
   frame.put(2, 2, "Newly dressed: {names(wardrobe.play, newcomers)}", paint.plain)
 
   var cast = board.cast(wardrobe, hint.plan, "After")
-  board.mark_changes(edit cast, app.shown_plan(), hint.plan)
+  board.mark_changes(edit cast, wardrobe.play, app.shown_plan(), hint.plan)
   frame.put_frame(2, 4, cast)
   frame.put(2, 12, "+ put on    * changed    - taken off    The cast as it is now is below.", faint)
   frame

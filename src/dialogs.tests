@@ -39,10 +39,10 @@ fn marks_between(now: [CastRow], after: [CastRow]) -> List<Text> {
 }
 
 test "in any window, a hint shows all that following it lays down, and marks each change" {
-  window = each(windows)
+  (window, has_notes) = (each(windows), each(false, true))
   var marks_seen = ""
   for seed in 0..6 {
-    var apps = turns(seed, they_dress: true)
+    var apps = turns(seed, they_dress: true, has_notes: has_notes)
     for edit app in apps {
       seat = app.game.turn
       before = app.game.wardrobes[seat]
@@ -122,7 +122,7 @@ test "a hint that needs no garment can be laid down whichever one is taken" {
 }
 
 test "the computer's rearrangement is shown and marked before it's laid down" {
-  var app = screens.started(1, :apprentice)
+  var app = screens.started(1, :apprentice, has_notes: each(false, true))
   while not app.game.is_over() {
     _ = type_keys(edit app, "123\r")
     now = cast_rows(app.wardrobe().play, app.wardrobe().plan)
@@ -193,4 +193,31 @@ test "a fitting that fills the blanks but couldn't be laid down still gets a hin
 test "a hint says that shoes complete a costume" {
   var app = screens.app_owning("red Tudor hat", "gold Tudor shoes, blue Deco coat, red Deco hat")
   expect type_keys(edit app, "h").contains("The gold Tudor shoes on hook 1 complete a costume.")
+}
+
+test "the picker marks just the garments that would break the role's note, beside its other warnings" {
+  var app = screens.app_owning(
+    "blue Greek coat, blue Greek shoes, red Deco coat, gold Tudor shoes",
+    "red Greek hat",
+    samples.directed_crown,
+  )
+  _ = type_keys(edit app, "1")
+  app.fitting[queen] = costume_of("red Greek hat")
+  app.fitting[usurper] = costume_of("gold Tudor shoes")
+
+  cases: List<(Role, garments.Kind, List<Text>)> = [
+    (queen, :coat, ["red Deco coat", "blue Greek coat not red"]),
+    (
+      queen,
+      :shoes,
+      ["gold Tudor shoes mismatch not red taken from Usurper", "blue Greek shoes not red"],
+    ),
+    (fool, :shoes, ["gold Tudor shoes taken from Usurper", "blue Greek shoes not Tudor"]),
+    (herald, :coat, ["red Deco coat", "blue Greek coat"]),
+  ]
+  (role, kind, rows) = each(cases)
+  (app.role, app.kind) = (role, kind)
+  screen = type_keys(edit app, " ")
+  expect screen.lines()[2..4].map(line => screens.cell(line, 4, 74).words().list().join(" "))
+    == rows
 }

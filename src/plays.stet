@@ -68,6 +68,8 @@ pub const charts: List<Chart> = [
 
 pub fn Play.name(self, role: Role) -> Str { @script.names[role] }
 
+pub fn Play.has_notes(self) -> Bool { @notes != Notes {} }
+
 // Returns the color or period in this role's note, if it has one in force.
 pub fn Play.theme_for(self, role: Role) -> Theme? {
   note = try @notes.by_role[role]

@@ -104,17 +104,31 @@ pub fn cell(line: Str, column: Int, width: Int) -> Text {
 // One role's row in a picture of a cast. `scenes` has the numbers that stand above its dots.
 pub data CastRow { name: Text, scenes: List<Int>, pieces: List<Text>, status: Text }
 
+fn top_of_cast(screen: Str, heading: Str) -> Int {
+  screen.lines().find_where(line => line.contains(" {heading} ") and line.contains(" scene 1"))
+    else panic("there's no cast under {heading} in {screen}")
+}
+
 // Reads the six rows under a heading such as "Larks".
 pub fn read_cast(screen: Str, heading: Str) -> List<CastRow> {
   lines = screen.lines()
-  top = row_of(screen, "{heading.pad_end(7)}scene")
+  top = top_of_cast(screen, heading)
   titles = lines[top]
   lines[top + 1..top + 7].map(line => CastRow {
-    name: cell(line, column_of(titles, heading) + 1, 11),
+    name: cell(line, column_of(titles, heading) + 1, 8),
     scenes: [1, 2, 3, 4, 5].filter(number => cell(line, column_of(titles, "{number}"), 1) == "●"),
     pieces: Kind.all.map(kind => cell(line, column_of(titles, kind.name), 12)),
-    status: cell(line, column_of(titles, "shoes") + 14, 9),
+    status: cell(line.replace("│", " "), column_of(titles, "shoes") + 13, 10),
   })
+}
+
+// Reads what's between each role's name and its scenes, and then the scenes' numbers.
+pub fn read_notes(screen: Str, heading: Str) -> List<Text> {
+  lines = screen.lines()
+  top = top_of_cast(screen, heading)
+  (after_name, chart) = (column_of(lines[top], heading) + 8, column_of(lines[top], "1"))
+  lines[top + 1..top + 7].map(line => cell(line, after_name, chart - after_name))
+    + [cell(lines[top], chart, 9)]
 }
 
 // The rows that a cast should have, if its costumes all match and none has been undone.
@@ -146,7 +160,7 @@ fn cast_row(play: Play, plan: Plan, role: Role) -> CastRow {
 // Reads the mark before each piece of a cast, as three characters for each role, with . for none.
 pub fn read_marks(screen: Str, heading: Str) -> List<Text> {
   lines = screen.lines()
-  top = row_of(screen, "{heading.pad_end(7)}scene")
+  top = top_of_cast(screen, heading)
   lines[top + 1..top + 7].map(
     line => Kind.all
       .map(kind => {

@@ -80,7 +80,7 @@ fn cast(app: App) -> Frame {
 
   var frame = board.cast(wardrobe, app.fitting, games.company_names[seat])
   if app.is_computers_turn() {
-    board.mark_changes(edit frame, wardrobe.plan, app.fitting)
+    board.mark_changes(edit frame, wardrobe.play, wardrobe.plan, app.fitting)
   } else {
     board.point_at(edit frame, wardrobe.play, app.fitting, app.role, app.kind)
   }

@@ -40,6 +40,9 @@ pub data App {
   spin: Size = 0,
   dialog: Dialog = :menu,
   message: Text = "",
+  // The notes that the latest draft struck. They're announced until the next one, which is longer
+  // than a message lasts.
+  just_struck: List<Text> = [],
   // The plan of each game that has been won, to be printed when the program ends.
   printouts: List<Text> = [],
   has_quit: Bool = false,
@@ -67,6 +70,7 @@ pub fn App.start(edit self, computer: Skill?) {
 fn App.deal_again(edit self) {
   @first = racks.opposite(@first)
   @game = Game.deal(edit @rng, @first)
+  @just_struck = []
   @dialog = :menu
   @say("")
 }
@@ -133,13 +137,18 @@ fn App.press_at_table(edit self, key: Key) {
 
 fn App.draft(edit self, hook: Hook) {
   before = @game.rack.turned
+  in_force = @other_play().notes_in_force()
   garment = @game.draft(hook) else return @say("Hook {hook + 1} is empty.")
   @spin = (@game.rack.turned - before).floor_mod(racks.section_count)
   @fitting = @wardrobe().plan
   @kind = garment.kind
   @role = plays.roles.first_where(role => @is_gap(role, garment.kind)) else 0
+  @just_struck = in_force.filter(note => not @other_play().notes_in_force().has(note))
   @say("The {@company()} take the {garment.name()}.")
+  if not @just_struck.is_empty() { @message.add(" The director relents!") }
 }
+
+fn App.other_play(self) -> read plays.Play { @game.wardrobes[racks.opposite(@game.turn)].play }
 
 pub fn App.is_computers_turn(self) -> Bool {
   @computer is not none and @game.turn == 1 and not @game.is_over()

@@ -119,3 +119,8 @@ test "a key takes at most one garment, from the section that faces the company t
     if app.game.turn != seat { expect before.phase is :dressing }
   }
 }
+
+test "a note that the last draft of a game struck isn't announced in the next game" {
+  var app = App { ..won_by(0), just_struck: ["The Queen wears red"] }
+  expect not screens.type_keys(edit app, "n3").contains("Struck")
+}

@@ -36,12 +36,18 @@ table spot(place: Place) -> (Int, Int, Int) {
   5 => (4, 5, 8)
 }
 
-// Draws the rack as it was `spin` notches ago.
-pub fn rack(game: Game, spin: Size) -> Frame {
+// Draws the rack as it was `spin` notches ago, and announces these struck notes across its middle.
+pub fn rack(game: Game, spin: Size, struck: [Text]) -> Frame {
   var frame = paint.box(paint.columns - 2, 9, faint)
   frame.put(0, 4, "▼", plain)
   frame.put(frame.columns - 1, 4, "▲", plain)
-  paint.centered(edit frame, 4, "·  ·  ·  {game.rack.trunk_size()} in the trunk  ·  ·  ·", faint)
+  trunk = "{game.rack.trunk_size()} in the trunk"
+  if struck.is_empty() {
+    paint.centered(edit frame, 4, "·  ·  ·  {trunk}  ·  ·  ·", faint)
+  } else {
+    frame.put(2, 4, "Struck: {struck.join(", ")}", accent)
+    frame.put(frame.columns - 2 - trunk.size, 4, trunk, faint)
+  }
 
   for place in 0..section_count {
     (column, row, _) = spot(place)

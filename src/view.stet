@@ -46,7 +46,7 @@ fn table_top(app: App, gap: Size) -> Frame {
   var page = Frame.new((paint.columns, paint.rows + 4 * gap))
   game = app.game
   page.put_frame(0, 0, board.scores(game))
-  page.put_frame(1, 1 + gap, board.rack(game, app.spin))
+  page.put_frame(1, 1 + gap, board.rack(game, app.spin, app.just_struck))
   for seat in 0..2 {
     page.put_frame(2 + 40 * seat, 10 + 2 * gap, board.collection(game.wardrobes[seat], seat))
   }

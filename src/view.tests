@@ -374,3 +374,35 @@ test "the picker warns that a straight-on would take a garment from a finished c
   expect type_keys(edit app, " ").contains("That takes the hat from the Usurper.")
   expect type_keys(edit app, "\r").contains("The Usurper's costume was finished.")
 }
+
+const red_hats = "red Greek hat, red Rococo hat, red Deco hat"
+
+test "a struck note is announced at once, and until the next draft" {
+  game = samples.owls_hoarding(
+    "{red_hats}, gold Tudor coat",
+    "red Tudor hat, gold Deco hat, green Deco hat",
+  )
+
+  // The hat is taken by its key, by following a hint, or by the computer.
+  (computer, keys) = each((none, "1"), (none, "h\r"), (some(rival.Skill.apprentice), " "))
+  var app = App { ..started(1, computer), game }
+  expect not type_keys(edit app, "").contains("Struck")
+  expect type_keys(edit app, keys).contains("Struck: The Queen wears red  ")
+  expect app.game.turn == 1 and app.game.phase is :dressing
+  expect type_keys(edit app, "\r").contains("Struck: The Queen wears red  ") and app.game.turn == 0
+  expect not type_keys(edit app, "1").contains("Struck")
+}
+
+test "two notes with the longest words are announced in full, beside the trunk's count" {
+  app = App { ..started(1), just_struck: ["The Captain wears green", "The Mermaid wears Rococo"] }
+  expect screens.screen_of(app)
+    .contains("▼ Struck: The Captain wears green, The Mermaid wears Rococo  30 in the trunk ▲")
+}
+
+test "a draft that strikes both notes announces both" {
+  hoard = "{red_hats}, gold Tudor hat, green Tudor hat, blue Tudor hat"
+  var app = App { ..started(1), game: samples.owls_hoarding(hoard, "red Tudor hat") }
+  screen = type_keys(edit app, "1")
+  expect screen.contains("The Owls take the red Tudor hat. The director relents!")
+  expect screen.contains("Struck: The Queen wears red, The Fool wears Tudor")
+}

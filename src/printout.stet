@@ -1,7 +1,7 @@
 // The winner's wardrobe plan. It's plain ASCII, at most 76 columns wide, so that it prints
 // anywhere.
 import ./garments { Garment, Kind }
-import ./plays { Role, Scene, scene_count }
+import ./plays { Play, Role, Scene, scene_count }
 import ./wardrobes { Wardrobe }
 
 pub fn wardrobe_plan(wardrobe: Wardrobe, company: Str) -> Text {
@@ -11,8 +11,27 @@ pub fn wardrobe_plan(wardrobe: Wardrobe, company: Str) -> Text {
     "The {company} dress {plays.cast_size} roles with {worn.size} garments.",
   ]
 
-  sections = [heading, cast_list(wardrobe), running_order(wardrobe, worn), quick_changes(wardrobe)]
+  sections = [
+    heading + notes(wardrobe.play),
+    cast_list(wardrobe),
+    running_order(wardrobe, worn),
+    quick_changes(wardrobe),
+  ]
   sections.map(lines => lines.map(line => "{line.trim_end()}").join("\n")).join("\n\n")
+}
+
+// Lists the color note, the period note and the straight-on, in that order.
+fn notes(play: Play) -> List<Text> {
+  if not play.has_notes() { return [] }
+
+  var lines: List<Text> = ["", "Director's notes"]
+  for role in plays.roles.sorted_by(role => play.notes.by_role[role]?.theme is some(:period(_))) {
+    note = play.notes.by_role[role] else continue
+    lines.push(play.note_text(role, note.theme) + if note.is_struck { " (struck)" } else { "" })
+  }
+
+  if play.notes.straight_on is some(scene) { lines.push("Straight on after scene {scene + 1}") }
+  lines
 }
 
 fn cast_list(wardrobe: Wardrobe) -> List<Text> {

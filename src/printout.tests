@@ -60,10 +60,12 @@ fn row_after(plan: Str, label: Str, width: Int) -> List<Text> {
   line[width..].words().map(word => "{word}")
 }
 
-fn winning_wardrobe(seed: Int) -> Wardrobe {
+fn winning_wardrobe(seed: Int, has_notes: Bool = false) -> Wardrobe {
   var rng = random.new(seed), stock = garments.deck()
   rng.shuffle(edit stock)
-  var wardrobe = Wardrobe.new(games.Game.deal(edit rng, 0).wardrobes[0].play)
+  var game = games.Game.deal(edit rng, 0)
+  if has_notes { game.deal_notes(edit rng) }
+  var wardrobe = Wardrobe.new(game.wardrobes[0].play)
   for garment in stock {
     wardrobe.add(garment)
     wardrobe.rearrange(dresser.fullest_plan(wardrobe))
@@ -145,4 +147,44 @@ test "a plan in which nothing changes hands says so" {
   plan[samples.queen] = costume_of("red Tudor hat")
   wardrobe.rearrange(plan)
   expect wardrobe_plan(wardrobe, "Larks").ends_with("Quick changes\nNone")
+}
+
+test "the plan lists the notes under its heading, and says which was struck" {
+  var wardrobe = wardrobe_of(garments.deck()[4..], samples.directed_crown)
+  wardrobe.strike_notes(cards("red Greek hat, red Tudor hat, red Rococo hat, red Deco hat"))
+  wardrobe.rearrange(dresser.fullest_plan(wardrobe))
+  expect wardrobes.finished_roles(wardrobe.plan).size == 6
+
+  plan = wardrobe_plan(wardrobe, "Larks")
+  expect plan.lines()[2..8] == [
+    "",
+    "Director's notes",
+    "The Queen wears red (struck)",
+    "The Fool wears Tudor",
+    "Straight on after scene 2",
+    "",
+  ]
+  expect not plan.contains("After scene 2")
+}
+
+test "any notes can be won under, and are listed in order, with no quick change at the straight-on" (
+  seed: Int,
+) {
+  wardrobe = winning_wardrobe(seed, has_notes: true)
+  expect wardrobes.finished_roles(wardrobe.plan).size == 6
+
+  plan = wardrobe_plan(wardrobe, "Owls")
+  lines = plan.lines()
+  expect garments.Color.all.any(color => lines[4].ends_with(" wears {color.name}"))
+  expect garments.Period.all.any(period => lines[5].ends_with(" wears {period.title}"))
+  for line in lines[4..6] {
+    [_, name, _, theme] = line.words().list() else panic("{line} isn't a note")
+
+    // The row has two words for each piece, and then one for what they match in.
+    row = row_after(plan, name, 10).filter(word => word != "-")
+    expect row[..row.size - 1].count(word => word == theme) == row.size / 2
+  }
+
+  scene = lines[6].strip_prefix("Straight on after scene ") else panic("there's no straight-on")
+  expect not plan.contains("After scene {scene}")
 }

@@ -102,6 +102,7 @@ fn App.press_in_menu(edit self, key: Key) {
     :char('1') => @start(:apprentice)
     :char('2') => @start(:master)
     :char('3') => @start(none)
+    :char('d') => @has_notes = not @has_notes
     :char('?') => @dialog = :rules(true)
     :char('q') => @has_quit = true
     else => {}

@@ -64,6 +64,7 @@ const keys: List<Key> = [
   :char('x'),
   :char('u'),
   :char('p'),
+  :char('d'),
   :char('q'),
   :char('?'),
   :enter,
@@ -123,4 +124,48 @@ test "a key takes at most one garment, from the section that faces the company t
 test "a note that the last draft of a game struck isn't announced in the next game" {
   var app = App { ..won_by(0), just_struck: ["The Queen wears red"] }
   expect not screens.type_keys(edit app, "n3").contains("Struck")
+}
+
+fn after_keys(seed: Int, typed: Str) -> App {
+  var app = App.new(seed)
+  _ = screens.type_keys(edit app, typed)
+  app
+}
+
+fn App.notes(self) -> List<plays.Notes> { @game.wardrobes.map(wardrobe => wardrobe.play.notes) }
+
+test "d turns the notes on and off, and seed 7 deals the same play and rack either way" {
+  presses = each(0..4)
+  var app = after_keys(7, "d".repeat(presses))
+  is_on = presses % 2 == 1
+  expect screens.screen_of(app).contains("Director's notes: {if is_on { "on" } else { "off" }}")
+
+  screen = screens.type_keys(edit app, "3")
+  expect screen.contains("Larks ○○○○○○ A Wedding at Sea")
+  expect screens.read_rack(screen)[0].garments
+    == ["red Rococo shoes", "green Deco coat", "gold Tudor coat"]
+  expect app.game.wardrobes.all(wardrobe => wardrobe.play.has_notes() == is_on)
+  expect app.game == after_keys(7, if is_on { "d3" } else { "3" }).game
+}
+
+test "the choice carries into the next game, whose deal doesn't depend on the last one's notes" {
+  seed = each(0..4)
+  to_menu = "{"123\r".repeat(48)}n"
+  without = after_keys(seed, "3{to_menu}3")
+  carried = after_keys(seed, "d3{to_menu}3")
+  expect carried.game == after_keys(seed, "3{to_menu}d3").game
+  expect without.game == after_keys(seed, "d3{to_menu}d3").game
+
+  expect carried.notes() != without.notes() and carried.notes() != after_keys(seed, "d3").notes()
+  expect carried.game.rack == without.game.rack
+  for seat, wardrobe in carried.game.wardrobes {
+    expect plays.Play { ..wardrobe.play, notes: plays.Notes {} }
+      == without.game.wardrobes[seat].play
+  }
+}
+
+test "d does nothing once a game has begun" {
+  start = each("3", "d3")
+  expect after_keys(1, "{start}d").game == after_keys(1, start).game
+  expect after_keys(1, "{start}d").has_notes == after_keys(1, start).has_notes
 }

@@ -115,7 +115,7 @@ const clothes_rail: List<Str> = [
   `  |_:_|     /_/_\_\     |/ \|      /_^_\  `,
 ]
 
-pub fn menu(area: (Int, Int)) -> Frame {
+pub fn menu(has_notes: Bool, area: (Int, Int)) -> Frame {
   var frame = paint.box(area.0, area.1, faint)
   top = (frame.rows - 18) / 2
   paint.centered(edit frame, top, "ONE WARDROBE, WHOLE CAST", accent)
@@ -133,25 +133,28 @@ pub fn menu(area: (Int, Int)) -> Frame {
     frame.put(27, top + 11 + 2 * at, choice, paint.plain)
   }
 
+  frame.put(24, top + 17, "d", accent)
+  frame.put(27, top + 17, "Director's notes: {if has_notes { "on" } else { "off" }}", paint.plain)
   frame
 }
 
+// These fill the box in the smallest window, which leaves no room for blank lines.
 const rule_lines: List<(Str, Str)> = [
   ("Win", "Be the first company to dress all six of its roles."),
-  ("", ""),
   ("Take", "Press 1, 2 or 3 for a garment in the section facing you. The rack"),
   ("", "turns that many notches, and its tags show what your rival will get."),
-  ("", ""),
   ("Dress", "Fill a role's blanks with pieces all of one color, or of one period."),
   ("", "The grids show the Hats, Coats and Shoes that each company owns."),
   ("", "Whatever is in one row or one column of a grid matches."),
-  ("", ""),
   ("Share", "A garment can be in any number of costumes, so long as no two of"),
   ("", "those roles have a ● in the same scene."),
-  ("", ""),
   ("Change", "Rearrange all that you like, but every costume that was finished"),
   ("", "has to be finished again before your turn ends."),
-  ("", ""),
+  ("Notes", "With director's notes on, a role wears only the color or period"),
+  ("", "beside its name. That note is struck (✗) if your rival gets all four"),
+  ("", "such hats, coats or shoes, and the role calls for that kind."),
+  ("", "Scenes joined by » go straight on: nothing that's worn in the first"),
+  ("", "can be on another role in the second. That note is never struck."),
   ("Keys", "Arrows  move about the cast       h      show a hint"),
   ("", "Space   put a garment on          Tab    see the other cast"),
   ("", "x       take it off               Enter  end your turn"),

@@ -221,3 +221,11 @@ test "the picker marks just the garments that would break the role's note, besid
   expect screen.lines()[2..4].map(line => screens.cell(line, 4, 74).words().list().join(" "))
     == rows
 }
+
+test "the rules explain the notes, and fit inside their box in any window" {
+  var app = App.new(1)
+  screen = type_keys(edit app, "?", each(windows))
+  inside = screen.lines().filter(line => line.count("│") == 2)
+  expect rule_lines.all(((_, rule)) => inside.any(line => line.contains(rule)))
+  expect ["director's notes", "struck (✗)", "straight on"].all(words => screen.contains(words))
+}

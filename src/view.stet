@@ -58,7 +58,7 @@ fn table_top(app: App, gap: Size) -> Frame {
   whole = (paint.columns, page.rows - 2)
   match app.dialog {
     :closed => {}
-    :menu => page.put_frame(0, 0, dialogs.menu(whole))
+    :menu => page.put_frame(0, 0, dialogs.menu(app.has_notes, whole))
     :rules(_) => page.put_frame(0, 0, dialogs.rules(whole))
     :confirm_quit => page.put_frame(25, 4 + gap, dialogs.confirm_quit())
     :picker(selected) => page.put_frame(0, 1, dialogs.picker(app, selected, area))
@@ -90,7 +90,12 @@ fn cast(app: App) -> Frame {
 
 fn keys(app: App) -> List<(Str, Str)> {
   match (app.dialog, app.game.phase) {
-    (:menu, _) => [("1 2 3", "start"), ("?", "how to play"), ("q", "quit")]
+    (:menu, _) => [
+      ("1 2 3", "start"),
+      ("d", "notes on or off"),
+      ("?", "how to play"),
+      ("q", "quit"),
+    ]
     (:rules(_), _) => [("Any key", "back")]
     (:confirm_quit, _) => [("y", "quit"), ("Any other key", "play on")]
     (:picker(_), _) => [("↑↓", "choose"), ("Space or 1-9", "put on"), ("Esc", "back")]

@@ -221,7 +221,7 @@ test "the other company goes first in the next game, and the last plan is kept" 
 
 test "whatever is typed, no garment is shown twice in a scene and every message fits" (seed: Int) {
   set_time_limit(120s)
-  var app = App.new(seed), rng = random.new(seed)
+  var app = App { ..App.new(seed), has_notes: each(false, true) }, rng = random.new(seed)
   keys = [
     "1",
     "2",

@@ -1,4 +1,4 @@
-// Plays two whole games of the built program, PROGRAM, on a terminal of its own.
+// Plays four whole games of the built program, PROGRAM, on a terminal of its own.
 import exec
 import net
 import settings
@@ -11,6 +11,17 @@ fn wait_for(terminal: net.Conn, edit screen: tui.Pane, text: Str) {
     output = tasks.limit_waits(10s, () => terminal.next()) catch _ { none }
     _ = screen.push(output else panic("it didn't show {text}, but {screen.frame(0).text()}"))
   }
+}
+
+fn play_twice(terminal: net.Conn, edit screen: tui.Pane) {
+  // The first game is against a master, and the player lays down every hint.
+  terminal.add("2{"123h\r\r  ".repeat(24)}".bytes)
+  wait_for(terminal, edit screen, "WARDROBE PLAN")
+
+  // The second is the longest that there can be. Two people ask for a hint on every turn, and never
+  // dress anyone.
+  terminal.add("n3{"hh123hh\r".repeat(48)}".bytes)
+  wait_for(terminal, edit screen, "It's a draw.")
 }
 
 fn main() {
@@ -28,14 +39,11 @@ fn main() {
   var screen = tui.Pane.new(80, 24, 0)
   wait_for(terminal, edit screen, "ONE WARDROBE")
 
-  // The first game is against a master, and the player lays down every hint.
-  terminal.add("2{"123h\r\r  ".repeat(24)}".bytes)
-  wait_for(terminal, edit screen, "WARDROBE PLAN")
-
-  // The second is the longest that there can be. Two people ask for a hint on every turn, and never
-  // dress anyone.
-  terminal.add("n3{"hh123hh\r".repeat(48)}".bytes)
-  wait_for(terminal, edit screen, "It's a draw.")
+  play_twice(terminal, edit screen)
+  terminal.add("nd".bytes)
+  wait_for(terminal, edit screen, "Director's notes: on")
+  play_twice(terminal, edit screen)
+  wait_for(terminal, edit screen, "» straight on")
 
   terminal.add("q".bytes)
   wait_for(terminal, edit screen, "Quick changes")

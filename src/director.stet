@@ -7,6 +7,18 @@ import ./plays { Note, Notes, Play, Role, SceneBreak, calls_for, cast_size }
 pub fn deal(edit rng: random.Rng, play: Play) -> [Notes; 2] {
   claim every notes in result { notes.are_all_in_force() }
 
+  // The companies' notes are on the same rows and at the same break, but never ask for the same.
+  claim every role: Role {
+    match (result[0].by_role[role]?.theme, result[1].by_role[role]?.theme) {
+      (none, none) => true
+      (some(:color(one)), some(:color(other))) => one != other
+      (some(:period(one)), some(:period(other))) => one != other
+      else => false
+    }
+  }
+
+  claim result[0].straight_on is not none and result[0].straight_on == result[1].straight_on
+
   rows = rng.sample(plays.roles, 2)
   colors = rng.sample(Color.all, 2)
   periods = rng.sample(Period.all, 2)
@@ -33,16 +45,29 @@ fn leaves_sharing(play: Play, straight_on: SceneBreak) -> Bool {
 
 // The rival owns every garment of this color or period, of some kind that the role calls for.
 pub spec fn is_hoarded(rival_owns: [Garment], role: Role, theme: Theme) -> Bool {
-  any kind: Kind {
-    calls_for(role, kind) and every look: Look {
-      if theme == :color(look.color) or theme == :period(look.period) {
-        rival_owns.has(Garment { kind, look })
-      }
+  any kind: Kind { calls_for(role, kind) and has_every(rival_owns, kind, theme) }
+}
+
+spec fn has_every(owned: [Garment], kind: Kind, theme: Theme) -> Bool {
+  every look: Look {
+    if theme == :color(look.color) or theme == :period(look.period) {
+      owned.has(Garment { kind, look })
     }
   }
 }
 
+pub proof fn nothing_is_hoarded_yet(rival_owns: [Garment]) {
+  require rival_owns.is_empty()
+  claim every role: Role {
+    every theme: Theme { not is_hoarded(rival_owns, role, theme) }
+  } by {
+    prove every kind: Kind { not has_all_four(rival_owns, kind, theme) }
+  }
+}
+
 fn has_all_four(owned: [Garment], kind: Kind, theme: Theme) -> Bool {
+  claim result == has_every(owned, kind, theme)
+
   match theme {
     :color(color) =>
       Period.all.all(period => owned.has(Garment { kind, look: Look { color, period } }))

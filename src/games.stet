@@ -65,6 +65,7 @@ pub fn Game.new(bill: [Play; 2], stock: [Garment], first: Seat) -> Game {
     result.wardrobes[seat].play == bill[seat] and result.wardrobes[seat].garments.is_empty()
   }
 
+  proof director.nothing_is_hoarded_yet([])
   Game {
     rack: Rack.new(stock),
     wardrobes: [Wardrobe.new(bill[0]), Wardrobe.new(bill[1])],
@@ -75,7 +76,10 @@ pub fn Game.new(bill: [Play; 2], stock: [Garment], first: Seat) -> Game {
 // Deals each company its director's notes, before the first draft.
 pub fn Game.deal_notes(edit self, edit rng: random.Rng) {
   require @wardrobes[0].garments.is_empty() and @wardrobes[1].garments.is_empty()
+  claim @rack == old @rack
 
+  proof director.nothing_is_hoarded_yet(@wardrobes[0].garments)
+  proof director.nothing_is_hoarded_yet(@wardrobes[1].garments)
   [larks, owls] = director.deal(edit rng, @wardrobes[0].play)
   @wardrobes[0].give_notes(larks)
   @wardrobes[1].give_notes(owls)

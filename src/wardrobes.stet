@@ -55,6 +55,7 @@ pub spec fn obeys_note(play: Play, role: Role, costume: Costume) -> Bool {
 // Returns the color or period that this role has to wear, if the costume has a piece without it.
 pub fn broken_note(play: Play, role: Role, costume: Costume) -> Theme? {
   claim (result is none) == obeys_note(play, role, costume)
+  claim result is none or result == play.notes.by_role[role]?.theme
 
   theme = try play.theme_for(role)
   if costume.follows(theme) { none } else { theme }
@@ -84,6 +85,13 @@ pub fn Wardrobe.add(edit self, garment: Garment) { @garments.push(garment) }
 
 pub fn Wardrobe.give_notes(edit self, notes: Notes) {
   require @garments.is_empty()
+
+  // Nobody can be wearing anything yet.
+  prove every role: Role {
+    every kind: Kind {
+      if @plan[role].garment(kind) is some(garment) { @garments.has(garment) }
+    }
+  }
 
   @play.notes = notes
 }
@@ -168,6 +176,12 @@ fn Wardrobe.costume_fault(self, role: Role, costume: Costume) -> Fault? {
 
 fn find_clash(play: Play, plan: Plan) -> Fault? {
   claim (result is none) == has_no_clash(play, plan)
+  claim if result is some(fault) {
+    fault is :clash(one, other, garment)
+      and play.keeps_apart(one, other)
+      and plan[one].has(garment)
+      and plan[other].has(garment)
+  }
 
   for scene in play.chart {
     if find_shared(plan, scene, scene) is some(fault) { return fault }

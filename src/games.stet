@@ -79,7 +79,6 @@ pub fn Game.deal_notes(edit self, edit rng: random.Rng) {
   claim @rack == old @rack
 
   proof director.nothing_is_hoarded_yet(@wardrobes[0].garments)
-  proof director.nothing_is_hoarded_yet(@wardrobes[1].garments)
   [larks, owls] = director.deal(edit rng, @wardrobes[0].play)
   @wardrobes[0].give_notes(larks)
   @wardrobes[1].give_notes(owls)

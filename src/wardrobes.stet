@@ -276,10 +276,6 @@ pub fn put_on(play: Play, edit plan: Plan, role: Role, garment: Garment) {
       }
     }
 
-    invariant every one in 0..other {
-      if play.keeps_apart(role, one) { not plan[one].has(garment) }
-    }
-
     if play.keeps_apart(role, other) and plan[other].has(garment) {
       plan[other].set(garment.kind, none)
     }

@@ -1,7 +1,10 @@
 # Notes
 
 ## Open questions
-None.
+- Should a draft that strikes a director's note be allowed to be put back? The ticket lets a person
+  put back any draft, and doesn't mention notes. But the note would then either come back, or stay
+  struck though the rival hasn't all four, and rule 9 allows neither. So for now b refuses just those
+  drafts. To allow them, rule 9 would have to say that a strike is final only once its turn has ended.
 
 ## Rules that must always hold
 1. No garment is worn by two characters in the same scene.
@@ -10,7 +13,9 @@ None.
    refused changes nothing, and one that keeps the rules is never refused.
 4. A hint that says a garment completes a costume shows the full reassignment, and following it works.
 5. No garment is ever lost or copied: each is in the trunk, on the rack or with one company.
-6. A turn takes one garment, from the section that faces you, and that turns the rack.
+   Putting one back never reorders the trunk.
+6. A turn takes one garment, from the section that faces you, and that turns the rack. A turn that has
+   ended took exactly one garment, and can't be taken back.
 7. The first company to dress its whole cast wins, and nothing changes after that.
 8. No costume that's laid down breaks a director's note in force, even if it's unfinished, and no
    garment changes hands across a straight-on.
@@ -31,7 +36,9 @@ None.
 - An unfinished costume may be laid down if its pieces match so far, and may be taken apart later.
 - Putting a garment on a role takes it off anyone who shares a scene with that role, or is on the
   other side of a straight-on from it.
-- A draft can't be undone.
+- After a draft that struck a note, b says "That draft struck a director's note, so it can't be put
+  back." The company keeps the garment, and whatever it has tried on.
+- When a garment is put back, the rack is shown where it stood at once, and isn't seen to turn.
 - A hint names a garment only if fewer roles could be dressed without it. After that, it leaves the
   finished costumes that are laid down alone if it can, and chooses among garments to do so.
 - A hint starts from the costumes that are laid down. So it may redo one that the player finished on
@@ -48,7 +55,8 @@ None.
 - No straight-on is dealt that would leave no two roles able to share.
 - A garment that breaks a note is marked in the picker, and can be tried on. The cast marks a broken
   note, and a refusal names it, ahead of anything else that's wrong.
-- A struck note is announced from the draft that strikes it until the next draft.
+- A struck note is announced from the draft that strikes it until the next draft, even if that one is
+  then put back.
 - Hints and both computer levels go by the notes in force. In weighing what to send the player, the
   master also allows for the player's notes, and for any that its draft would strike.
 - The wardrobe plan lists the winner's color note, period note and straight-on, in that order, with

@@ -1,4 +1,5 @@
-// A whole game. On its turn, a company drafts one garment and then lays down a plan.
+// A whole game. On its turn, a company drafts one garment and then lays down a plan. Until it has
+// done that, it may put the garment back and draft again.
 import random
 import ./director
 import ./garments { Garment }
@@ -16,6 +17,8 @@ pub type Game {
   pub readonly wardrobes: [Wardrobe; 2],
   pub readonly turn: Seat,
   pub readonly phase: Phase = :drafting,
+  // The rack and the trunk as they were before this turn's draft, while it can be put back.
+  rack_before: Rack? = none,
 }
   // No garment is lost or copied.
   claim every garment: Garment {
@@ -117,10 +120,15 @@ pub fn Game.draft(edit self, hook: Hook) -> Garment? {
   )
 
   if @phase is not :drafting { return none }
+  rack = @rack
+  notes = @wardrobes[opposite(@turn)].play.notes
   garment = try @rack.draft(@turn, hook)
   @wardrobes[@turn].add(garment)
   @wardrobes[opposite(@turn)].strike_notes(@wardrobes[@turn].garments)
   @phase = :dressing
+
+  // A note that's struck never comes back, so a draft that strikes one has to stand.
+  if @wardrobes[opposite(@turn)].play.notes == notes { @rack_before = rack }
   garment
 }
 
@@ -130,6 +138,14 @@ spec fn has_only_lost_notes(before: Wardrobe, after: Wardrobe, rival_owns: [Garm
     and after.plan == before.plan
     and after.play == Play { ..before.play, notes: after.play.notes }
     and director.has_relented(before.play.notes, after.play.notes, rival_owns)
+}
+
+// Undoes this turn's draft, and returns its garment. Returns none if there's been no draft on this
+// turn, or it struck a note.
+pub fn Game.put_back(edit self) -> Garment? {
+  @rack = try @rack_before.take()
+  @phase = :drafting
+  @wardrobes[@turn].remove_newest()
 }
 
 // Lays down the plan and ends the turn, or fails with the reason that the plan can't stand.
@@ -156,6 +172,7 @@ pub fn Game.lay_down(edit self, plan: Plan) {
   claim @wardrobes[opposite(old @turn)] == (old @wardrobes)[opposite(old @turn)]
 
   @wardrobes[@turn].rearrange(plan)
+  @rack_before = none
   if wardrobes.finished_roles(plan).size == cast_size {
     @phase = :won
   } else if @rack.is_bare() {

@@ -128,3 +128,51 @@ test "a note that's struck binds nobody for the rest of the game" {
     expect game.struck(0).has(queen)
   }
 }
+
+test "on every turn of a game, a draft that strikes no note can be put back without a trace" (
+  seed: Int,
+  has_notes: Bool,
+) {
+  var game = dealt(seed), rng = random.new(seed)
+  if has_notes { game.deal_notes(edit rng) }
+  while not game.is_over() {
+    for hook in 0..3 {
+      var tried = copy game
+      garment = tried.draft(hook) else continue
+      drafted = copy tried
+      if drafted.struck(1 - game.turn) == game.struck(1 - game.turn) {
+        expect tried.put_back() == garment and tried == game
+      } else {
+        expect tried.put_back() is none and tried == drafted
+      }
+    }
+
+    while game.draft(rng.below(3)) is none {}
+    game.lay_down(empty_plan)
+    ended = copy game
+    expect game.put_back() is none and game == ended
+  }
+}
+
+test "a garment can still be put back after a plan is refused" {
+  var game = dealt(7), plan = empty_plan
+  game.draft_any()
+  plan[queen] = costume_of("blue Deco shoes")
+  expect game.lay_down(plan) fails :not_owned(_)
+  expect game.put_back() == samples.card("red Rococo shoes") and game == dealt(7)
+}
+
+test "a draft that strikes a note stands, but the company's next one can be put back" {
+  (hoard, taken, struck) = each(hoards.filter(((_, _, roles)) => not roles.is_empty()))
+  var game = samples.owls_hoarding(hoard, taken)
+  game.draft_any()
+  drafted = copy game
+  expect game.put_back() is none and game == drafted
+
+  for _ in 0..2 {
+    game.lay_down(empty_plan)
+    game.draft_any()
+  }
+
+  expect game.put_back() is not none and game.turn == 1 and game.struck(0) == struck
+}

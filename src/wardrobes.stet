@@ -83,6 +83,9 @@ pub fn Wardrobe.new(play: Play) -> Wardrobe { Wardrobe { play } }
 
 pub fn Wardrobe.add(edit self, garment: Garment) { @garments.push(garment) }
 
+// Gives up the garment that was added last, which nobody may be wearing.
+pub fn Wardrobe.remove_newest(edit self) -> Garment { @garments.remove(@garments.size - 1) }
+
 pub fn Wardrobe.give_notes(edit self, notes: Notes) {
   require @garments.is_empty()
 

@@ -124,6 +124,8 @@ fn App.press_at_table(edit self, key: Key) {
     (:drafting, :char('1')) => @draft(0)
     (:drafting, :char('2')) => @draft(1)
     (:drafting, :char('3')) => @draft(2)
+    (:drafting, :char('b')) => @say("There's nothing to put back.")
+    (:dressing, :char('b')) => @put_back()
     (:dressing, :up) => @role = (@role - 1).floor_mod(cast_size)
     (:dressing, :down) => @role = (@role + 1) % cast_size
     (:dressing, :left) => @kind = Kind.all[(Int(@kind) - 1).floor_mod(Kind.all.size)]
@@ -147,6 +149,13 @@ fn App.draft(edit self, hook: Hook) {
   @just_struck = in_force.filter(note => not @other_play().notes_in_force().has(note))
   @say("The {@company()} take the {garment.name()}.")
   if not @just_struck.is_empty() { @message.add(" The director relents!") }
+}
+
+fn App.put_back(edit self) {
+  garment = @game.put_back()
+    else return @say("That draft struck a director's note, so it can't be put back.")
+  @fitting = @wardrobe().plan
+  @say("The {@company()} put back the {garment.name()}.")
 }
 
 fn App.other_play(self) -> read plays.Play { @game.wardrobes[racks.opposite(@game.turn)].play }

@@ -235,6 +235,7 @@ test "whatever is typed, no garment is shown twice in a scene and every message 
     "h",
     "x",
     "u",
+    "b",
     "\t",
     "?",
     "q",

@@ -158,7 +158,8 @@ const rule_lines: List<(Str, Str)> = [
   ("Keys", "Arrows  move about the cast       h      show a hint"),
   ("", "Space   put a garment on          Tab    see the other cast"),
   ("", "x       take it off               Enter  end your turn"),
-  ("", "u       undo this turn's changes  q      quit"),
+  ("", "u       undo costume changes      q      quit"),
+  ("", "b       put back this turn's garment, unless it struck a note"),
 ]
 
 pub fn rules(area: (Int, Int)) -> Frame {

@@ -229,3 +229,8 @@ test "the rules explain the notes, and fit inside their box in any window" {
   expect rule_lines.all(((_, rule)) => inside.any(line => line.contains(rule)))
   expect ["director's notes", "struck (✗)", "straight on"].all(words => screen.contains(words))
 }
+
+test "the rules list b" {
+  var app = App.new(1)
+  expect type_keys(edit app, "?", each(windows)).contains(" b       put back this turn's garment")
+}

@@ -118,10 +118,11 @@ fn keys(app: App) -> List<(Str, Str)> {
     (:closed, :dressing) => [
       ("←↑↓→", "move"),
       ("Space", "put on"),
-      ("x", "take off"),
+      ("x", "off"),
       ("u", "undo"),
+      ("b", "put back"),
       ("h", "hint"),
-      ("Enter", "end turn"),
+      ("Enter", "end"),
       ("?", "rules"),
     ]
     (:closed, :won) => [

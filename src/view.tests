@@ -407,3 +407,11 @@ test "a draft that strikes both notes announces both" {
   expect screen.contains("The Owls take the red Tudor hat. The director relents!")
   expect screen.contains("Struck: The Queen wears red, The Fool wears Tudor")
 }
+
+test "the line of keys has b just while a person is dressing, and fits in 80 columns" {
+  var app = started(7, :apprentice)
+  expect not type_keys(edit app, "").contains("b put back")
+  expect type_keys(edit app, "1").lines()[23].trim()
+    == "←↑↓→ move  Space put on  x off  u undo  b put back  h hint  Enter end  ? rules"
+  expect not type_keys(edit app, "\r ").contains("b put back") and app.game.phase is :dressing
+}

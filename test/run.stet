@@ -18,9 +18,9 @@ fn play_twice(terminal: net.Conn, edit screen: tui.Pane) {
   terminal.add("2{"123h\r\r  ".repeat(24)}".bytes)
   wait_for(terminal, edit screen, "WARDROBE PLAN")
 
-  // The second is the longest that there can be. Two people ask for a hint on every turn, and never
-  // dress anyone.
-  terminal.add("n3{"hh123hh\r".repeat(48)}".bytes)
+  // The second is the longest that there can be. Two people ask for a hint and put a garment back
+  // on every turn, and never dress anyone.
+  terminal.add("n3{"hh321b123hh\r".repeat(48)}".bytes)
   wait_for(terminal, edit screen, "It's a draw.")
 }
 

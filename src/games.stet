@@ -50,6 +50,32 @@ pub type Game {
   claim if @phase is :dressing { @rack.is_bare() or @rack.has_offer(opposite(@turn)) }
   claim if @phase is :drawn { @rack.is_bare() }
 
+  // No company ever gets an extra garment: the one that drafted last is level, or one ahead.
+  claim @lead(if @phase is :drafting { 1 - @turn } else { @turn }) is 0 | 1
+
+  claim if @rack_before is some(rack) { @phase is :dressing and @could_go_back_to(rack) }
+
+spec fn Game.lead(self, seat: Seat) -> Int {
+  @wardrobes[seat].garments.size - @wardrobes[1 - seat].garments.size
+}
+
+// The company's newest garment came from this rack, and no costume or struck note depends on it.
+spec fn Game.could_go_back_to(self, rack: Rack) -> Bool {
+  wardrobe = @wardrobes[@turn]
+  newest = wardrobe.garments.last() else return false
+  others = wardrobe.garments[..wardrobe.garments.size - 1]
+  rack.has_offer(@turn)
+    and (every garment: Garment {
+      rack.copies(garment) == @rack.copies(garment) + Int(garment == newest)
+    })
+    and wardrobe.can_spare_newest()
+    and every role: Role {
+      if @wardrobes[1 - @turn].play.notes.by_role[role] is some(note) {
+        note.is_struck == director.is_hoarded(others, role, note.theme)
+      }
+    }
+}
+
 // The two plays have the same scene chart, so that neither is easier to dress.
 pub fn Game.deal(edit rng: random.Rng, first: Seat) -> Game {
   chart = plays.charts[rng.below(plays.charts.size)]
@@ -143,9 +169,34 @@ spec fn has_only_lost_notes(before: Wardrobe, after: Wardrobe, rival_owns: [Garm
 // Undoes this turn's draft, and returns its garment. Returns none if there's been no draft on this
 // turn, or it struck a note.
 pub fn Game.put_back(edit self) -> Garment? {
+  // Only a turn that hasn't ended can be taken back.
+  claim if old @phase is not :dressing { result is none }
+  claim if result is none { self == old self }
+
+  // No note comes back, and no costume that's laid down changes.
+  claim every seat in 0..2 {
+    @wardrobes[seat].play == (old @wardrobes)[seat].play
+      and @wardrobes[seat].plan == (old @wardrobes)[seat].plan
+  }
+
   @rack = try @rack_before.take()
   @phase = :drafting
   @wardrobes[@turn].remove_newest()
+}
+
+// Any draft that strikes no note can be put back, and the whole game is then just as it was, down
+// to the order of the trunk. One that strikes a note stands. This is only here to be proved.
+pub fn putting_back_undoes_a_draft(before: Game, hook: Hook) -> Bool {
+  claim result
+
+  var game = before
+  garment = game.draft(hook) else return true
+  other = opposite(before.turn)
+  if game.wardrobes[other].play.notes == before.wardrobes[other].play.notes {
+    game.put_back() == garment and game == before
+  } else {
+    game.put_back() is none
+  }
 }
 
 // Lays down the plan and ends the turn, or fails with the reason that the plan can't stand.

@@ -83,8 +83,18 @@ pub fn Wardrobe.new(play: Play) -> Wardrobe { Wardrobe { play } }
 
 pub fn Wardrobe.add(edit self, garment: Garment) { @garments.push(garment) }
 
-// Gives up the garment that was added last, which nobody may be wearing.
-pub fn Wardrobe.remove_newest(edit self) -> Garment { @garments.remove(@garments.size - 1) }
+// The costumes that are laid down don't need the garment that was added last.
+pub spec fn Wardrobe.can_spare_newest(self) -> Bool {
+  not @garments.is_empty()
+    and every role in 0..cast_size { is_valid(@garments[..@garments.size - 1], role, @plan[role]) }
+}
+
+pub fn Wardrobe.remove_newest(edit self) -> Garment {
+  proved require @can_spare_newest()
+  claim old @garments == @garments + [result]
+
+  @garments.remove(@garments.size - 1)
+}
 
 pub fn Wardrobe.give_notes(edit self, notes: Notes) {
   require @garments.is_empty()

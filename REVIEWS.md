@@ -37,3 +37,32 @@ README.md called it proved that the two companies are dealt different colors and
 proved of the two sets of notes that are chosen, but not of which set each company gets. In a scratch
 copy that gave both companies the Larks' notes, `Game.deal_notes` still proved and all 162 tests
 passed. The program as committed dealt them correctly for each of 600 seeds.
+
+## 2027-01-08, a second look, at d510a9f
+No bug found. The three cases above are still for the owner to decide.
+
+### What was tried
+These are what the first review left out, all on the built program, in a terminal.
+- Wardrobes chosen to make the search slow: plenty of two kinds and few of the third, under a
+  straight-on. In 2,400 such games with notes, the slowest hint took 0.22 s, and no move of the
+  master's took over 0.1 s.
+- Two sittings of 150 games from one seed, with the rival and the notes chosen at random for each
+  game. They had the same deals and notes, the companies took turns to go first, and no costume or
+  announcement carried over. All 274 plans were printed in order, to a terminal that waited 8 s to
+  read them.
+- Ctrl-Z, `bg` and `fg`, including Ctrl-Z in the computer's turn, and with a plan waiting to go to a file.
+- 36 odd inputs, while drafting, dressing and picking: function keys, modified arrows, mouse and
+  terminal reports, digits that aren't ASCII, and a paste with 1, Enter, b and q in it. None made an
+  unexpected move, but see case 2 below. Also NO_COLOR, an empty environment, and a window of 1,000 by 300.
+- Piping the plan to `tee`, `cat`, `less` and `more`. Starting with no terminal, with input that's
+  piped, closed or /dev/null, and piped into itself, each of which is refused with exit code 1.
+
+### For the owner to decide
+1. **Piping the plan to a pager leaves the terminal in raw mode.** In bash, run `tmp/main | less`, quit
+   the game, and then quit `less`, which needs Enter after its q. The shell no longer shows what's
+   typed. The plan isn't lost, and `more` usually does the same. A tiny C program that sets raw mode
+   and restores it has the same effect, and README.md offers only a file, so this isn't counted as a
+   bug. But a plan is longer than 24 lines, so a player might try it. Should README.md warn of it?
+2. **Alt-b counts as b,** and some terminals send that for Alt-Left. With `--seed 7`, press 3, 1, Space,
+   Space and Alt-b. The shoes are put back, and what was tried on is dropped. A player who only meant
+   to move the cursor has to draft and dress again.

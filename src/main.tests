@@ -76,3 +76,19 @@ test "with its output sent to a file or a printer, it still plays and prints the
   (_, printed) = Stdout.out.cut_bytes("\x1b[?1049l")
   expect printed is some(text) and text.contains("WARDROBE PLAN")
 }
+
+test "quitting from a window that's too small is a success, and prints the plans of earlier wins" {
+  run_as_written()
+  Env.arguments = ["--seed", "1"]
+
+  // It's quit at the win, or in the middle of the next game.
+  (after_win, to_quit) = each(("", "q"), ("n3", "qy"))
+  Stdin.after(500ms, "1")
+  Stdin.after(1s, "{"123\r  ".repeat(24)}{after_win}")
+  Terminal.after(2s, 79, 24)
+  Signals.after(2s, :winch)
+  Stdin.after(3s, to_quit)
+  expect main() == 0
+  (_, printed) = Stdout.out.cut_bytes("\x1b[?1049l")
+  expect printed is some(text) and text.contains("WARDROBE PLAN")
+}

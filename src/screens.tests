@@ -53,12 +53,22 @@ pub fn render(edit session: ui.Session, edit app: App) -> Text {
   session.render((edit provider) => with ui.View = edit provider { view.show(edit app) }).text()
 }
 
+// Returns the text on the screen after these keys are typed in a session that's under way.
+pub fn send(edit session: ui.Session, edit app: App, keys: Str) -> Text {
+  session.send_keys(keys)
+  render(edit session, edit app)
+}
+
+pub fn resize(edit session: ui.Session, edit app: App, size: (Int, Int)) -> Text {
+  session.resize(size)
+  render(edit session, edit app)
+}
+
 // Returns the text on the screen after these keys are typed.
 pub fn type_keys(edit app: App, keys: Str, size: (Int, Int) = (80, 24)) -> Text {
   var session = ui.Session.new(size)
   _ = render(edit session, edit app)
-  session.send_keys(keys)
-  render(edit session, edit app)
+  send(edit session, edit app, keys)
 }
 
 pub fn frame_of(take app: App, size: (Int, Int) = (80, 24)) -> tui.Frame {

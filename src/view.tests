@@ -1,6 +1,6 @@
 import random
 import ./samples { cards, costume_of, crown, fool, ghost, herald, queen }
-import ./screens { app_owning, down, escape, render, right, started, type_keys, up }
+import ./screens { app_owning, down, escape, render, resize, right, send, started, type_keys, up }
 import ./wardrobes { empty_plan }
 import ./garments
 import ./plays
@@ -339,10 +339,47 @@ test "the computer waits while the rules are open, or the window is too small" {
   expect app.game.turn == 1 and app.game.phase is :drafting
 }
 
-test "q quits from a window that's too small" {
-  var app = started(1), session = ui.Session.new((40, 10))
-  session.send_keys("q")
-  _ = render(edit session, edit app)
+const question = "Abandon this game? (y/n)"
+
+test "in a window that's too small, q asks first, and the game comes back with its box open" {
+  small = each((79, 24), (40, 10))
+  var app = App.new(7), session = ui.Session.new((80, 24))
+  picker = send(edit session, edit app, "31 ")
+  expect picker.contains("Which shoes for the Bride?")
+
+  _ = resize(edit session, edit app, small)
+  expect send(edit session, edit app, "q").contains(question)
+  expect send(edit session, edit app, "1").contains("Enlarge the window")
+  expect resize(edit session, edit app, (80, 24)) == picker and app.fitting == empty_plan
+
+  _ = resize(edit session, edit app, small)
+  _ = send(edit session, edit app, "q")
+  expect not session.has_quit()
+  _ = send(edit session, edit app, "y")
+  expect session.has_quit()
+}
+
+test "the question stays until it's answered, whichever way the window is resized" {
+  var app = App.new(7), session = ui.Session.new((80, 24))
+  _ = send(edit session, edit app, "3")
+  _ = resize(edit session, edit app, (79, 24))
+  _ = send(edit session, edit app, "q")
+  expect resize(edit session, edit app, (80, 24)).contains(question)
+  expect not send(edit session, edit app, "n").contains(question)
+
+  _ = send(edit session, edit app, "q")
+  expect resize(edit session, edit app, (79, 24)).contains(question) and not session.has_quit()
+  _ = send(edit session, edit app, "y")
+  expect session.has_quit()
+}
+
+test "before a game has started or once it's over, q quits at once from a window that's too small" {
+  (win, draw) = ("1{"123\r  ".repeat(24)}", "3{"123\r".repeat(48)}")
+  var app = App.new(1), session = ui.Session.new((80, 24))
+  _ = send(edit session, edit app, each("", "?", win, "{win}n", "{win}n?", draw, "{draw}?"))
+  _ = resize(edit session, edit app, (79, 24))
+  expect not session.has_quit()
+  _ = send(edit session, edit app, "q")
   expect session.has_quit()
 }
 

@@ -373,6 +373,56 @@ test "the question stays until it's answered, whichever way the window is resize
   expect session.has_quit()
 }
 
+test "in a window of any size, q asks before it abandons a game" (columns: u8, rows: u8) {
+  var app = started(1), session = ui.Session.new((Int(columns), Int(rows)))
+  _ = send(edit session, edit app, "q")
+  expect not session.has_quit() and resize(edit session, edit app, (80, 24)).contains(question)
+}
+
+test "through any keys, resizes and waits, only y at the question abandons a game" (seed: Int) {
+  set_time_limit(120s)
+  sizes = [(80, 24), (100, 30), (79, 24), (80, 23)]
+  keys = ["q", "q", "q", "y", "n", "1", "2", " ", " ", "\r", "h", "b", "?", "\t", down, escape]
+  var app = started(seed, each(none, some(rival.Skill.apprentice))), rng = random.new(seed)
+  var session = ui.Session.new(sizes[0]), screen = render(edit session, edit app)
+
+  // The table as it was when the question was asked, if that was in a window that's too small.
+  var to_come_back: Text? = none
+  for _ in 0..200 {
+    if app.game.is_over() { break }
+    before = copy app
+    (was_asking, was_small) = (screen.contains(question), screen.contains("Enlarge the window"))
+    var should_ask = was_asking
+    match rng.below(5) {
+      0 => screen = resize(edit session, edit app, sizes[rng.below(sizes.size)])
+      1 => {
+        session.advance(computer_pause)
+        screen = render(edit session, edit app)
+      }
+      else => {
+        key = keys[rng.below(keys.size)]
+        screen = send(edit session, edit app, key)
+        if was_asking and key == "y" {
+          expect session.has_quit()
+          return
+        }
+
+        should_ask = not was_asking and key == "q" and (was_small or before.dialog is :closed)
+      }
+    }
+
+    expect not session.has_quit() and screen.contains(question) == should_ask
+    if was_asking or was_small {
+      expect app.game == before.game and app.fitting == before.fitting
+    }
+
+    if was_small and should_ask { to_come_back = screens.screen_of(App { ..before, spin: 0 }) }
+    if not should_ask and to_come_back.take() is some(table_top) {
+      expect screens.screen_of(App { ..app, spin: 0 }) == table_top
+    }
+  }
+}
+
 test "before a game has started or once it's over, q quits at once from a window that's too small" {
   (win, draw) = ("1{"123\r  ".repeat(24)}", "3{"123\r".repeat(48)}")
   var app = App.new(1), session = ui.Session.new((80, 24))

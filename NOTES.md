@@ -23,6 +23,7 @@
    or shoes of that color or period, and its role calls for that kind. It never comes back, and no
    costume changes with it. A straight-on is never struck.
 10. With notes on or off, no move dresses more roles than the hint does.
+11. Whatever the window's size, q never abandons a game without asking.
 
 ## Other rules
 - If the garments run out first, the game is a draw, even if one company has dressed more.
@@ -45,7 +46,10 @@
   this turn, and call that role newly dressed. It shows the change.
 - The Larks go first in the first game, and the companies alternate after that.
 - The computer plays the Owls. If it wins, its plan is shown and printed too.
-- In a window under 80 by 24, the game pauses and only q and Ctrl-C work.
+- In a window under 80 by 24, the game pauses. There q asks "Abandon this game? (y/n)", whatever box is
+  open. It quits at once before a game has started, or once it's over. Ctrl-C always quits at once.
+- That question stays until it's answered, however the window is resized. y quits, and any other key
+  withdraws it and brings back the box that was open.
 - A game that's abandoned isn't saved.
 - Director's notes start off, and the menu's choice carries into later games.
 - A seed deals the same plays and racks with notes on or off. Each of its games always has the same

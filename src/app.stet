@@ -19,7 +19,7 @@ pub type Dialog =
   | printout(first_line: Size)
   | menu
   | rules(returns_to_menu: Bool)
-  | confirm_quit
+  | confirm_quit(returns_to: Dialog)
 
 pub data App {
   rng: random.Rng,
@@ -93,8 +93,30 @@ pub fn App.press(edit self, key: Key) {
     :printout(first_line) => @press_in_printout(key, first_line)
     :menu => @press_in_menu(key)
     :rules(returns_to_menu) => @dialog = if returns_to_menu { :menu } else { :closed }
-    :confirm_quit => if key == :char('y') { @has_quit = true } else { @dialog = :closed }
+    :confirm_quit(returns_to) => @press_in_question(key, returns_to)
   }
+}
+
+// For a window that's too small to show the game. Nobody should play a move that they can't see.
+pub fn App.press_while_paused(edit self, key: Key) {
+  if @dialog is :confirm_quit(returns_to) {
+    @press_in_question(key, returns_to)
+  } else if key == :char('q') {
+    @ask_to_quit()
+  }
+}
+
+// Quits at once only if there's no game to lose.
+fn App.ask_to_quit(edit self) {
+  if @dialog is :menu | :rules(true) or @game.is_over() {
+    @has_quit = true
+  } else {
+    @dialog = :confirm_quit(@dialog)
+  }
+}
+
+fn App.press_in_question(edit self, key: Key, returns_to: Dialog) {
+  if key == :char('y') { @has_quit = true } else { @dialog = returns_to }
 }
 
 fn App.press_in_menu(edit self, key: Key) {
@@ -104,7 +126,7 @@ fn App.press_in_menu(edit self, key: Key) {
     :char('3') => @start(none)
     :char('d') => @has_notes = not @has_notes
     :char('?') => @dialog = :rules(true)
-    :char('q') => @has_quit = true
+    :char('q') => @ask_to_quit()
     else => {}
   }
 }
@@ -112,9 +134,8 @@ fn App.press_in_menu(edit self, key: Key) {
 fn App.press_at_table(edit self, key: Key) {
   was_peeking = replace(edit @is_peeking, false)
   match (@game.phase, key) {
-    (:won | :drawn, :char('q')) => @has_quit = true
     (:won | :drawn, :char('n')) => @deal_again()
-    (_, :char('q')) => @dialog = :confirm_quit
+    (_, :char('q')) => @ask_to_quit()
     (_, :char('?')) => @dialog = :rules(false)
     (_, :tab) => @is_peeking = not was_peeking
     (_, :enter | :char(' ')) if @is_computers_turn() => @step_computer()
@@ -315,7 +336,7 @@ fn App.press_in_printout(edit self, key: Key, first_line: Size) {
     :page_down | :end => @dialog = :printout(last)
     :escape => @dialog = :closed
     :char('n') => @deal_again()
-    :char('q') => @has_quit = true
+    :char('q') => @ask_to_quit()
     else => {}
   }
 }

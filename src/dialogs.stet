@@ -173,8 +173,10 @@ pub fn rules(area: (Int, Int)) -> Frame {
   frame
 }
 
+pub const quit_question = "Abandon this game? (y/n)"
+
 pub fn confirm_quit() -> Frame {
   var frame = paint.box(30, 3, accent)
-  paint.centered(edit frame, 1, "Abandon this game? (y/n)", paint.strong)
+  paint.centered(edit frame, 1, quit_question, paint.strong)
   frame
 }

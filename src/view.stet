@@ -17,14 +17,13 @@ pub fn show(edit app: App) {
     fits = columns >= paint.columns and rows >= paint.rows
     ui.on_event(event => {
       :key(key, :plain) = event else return false
-
-      // Nobody should play a move that they can't see.
-      if fits { app.press(key) }
-      if app.has_quit or (not fits and key == :char('q')) { ui.quit() }
+      if fits { app.press(key) } else { app.press_while_paused(key) }
+      if app.has_quit { ui.quit() }
       true
     })
 
     if not fits {
+      if app.dialog is :confirm_quit(_) { return ui.text(dialogs.quit_question) }
       return ui.text("Enlarge the window to {paint.columns} by {paint.rows}, or press q to quit.")
     }
 
@@ -60,7 +59,7 @@ fn table_top(app: App, gap: Size) -> Frame {
     :closed => {}
     :menu => page.put_frame(0, 0, dialogs.menu(app.has_notes, whole))
     :rules(_) => page.put_frame(0, 0, dialogs.rules(whole))
-    :confirm_quit => page.put_frame(25, 4 + gap, dialogs.confirm_quit())
+    :confirm_quit(_) => page.put_frame(25, 4 + gap, dialogs.confirm_quit())
     :picker(selected) => page.put_frame(0, 1, dialogs.picker(app, selected, area))
     :hint(hint) => page.put_frame(0, 1, dialogs.hint(app, hint, area))
     :printout(first_line) => page.put_frame(0, 0, dialogs.printout(app, first_line, whole))
@@ -97,7 +96,7 @@ fn keys(app: App) -> List<(Str, Str)> {
       ("q", "quit"),
     ]
     (:rules(_), _) => [("Any key", "back")]
-    (:confirm_quit, _) => [("y", "quit"), ("Any other key", "play on")]
+    (:confirm_quit(_), _) => [("y", "quit"), ("Any other key", "play on")]
     (:picker(_), _) => [("↑↓", "choose"), ("Space or 1-9", "put on"), ("Esc", "back")]
     (:hint(hint), _) if app.can_follow(hint) => [("Enter", "do it"), ("Esc", "back")]
     (:hint(_), _) => [("Esc", "back")]

@@ -2,6 +2,7 @@
 import sockets { FakeSignals }
 import system { FakeEnv, FakeLog, FakeStdin, FakeStdout }
 import unix { FakeTerminal }
+import extra/tui
 import ./screens
 
 with Env = FakeEnv.new(),
@@ -91,4 +92,45 @@ test "quitting from a window that's too small is a success, and prints the plans
   expect main() == 0
   (_, printed) = Stdout.out.cut_bytes("\x1b[?1049l")
   expect printed is some(text) and text.contains("WARDROBE PLAN")
+}
+
+// Runs the program with seed 7, types these half a second apart, and then presses Ctrl-C. Returns
+// all that was drawn before the screen was put back.
+fn drawn_by(presses: [Text]) -> List<u8> {
+  Env.arguments = ["--seed", "7"]
+  Stdout.out = []
+  for at, press in presses { Stdin.after(500ms * (at + 1), press) }
+  Stdin.after(500ms * (presses.size + 1), "\x03")
+  expect main() == 130
+  copy Stdout.out.cut_bytes("\x1b[?1049l").0
+}
+
+fn screen_after(presses: [Text]) -> Text {
+  var pane = tui.Pane.new(80, 24, 0)
+  _ = pane.push(drawn_by(presses))
+  pane.frame(0).text()
+}
+
+// Most terminals send Alt and a key as Esc and that key.
+fn alt(key: Str) -> Text { "{screens.escape}{key}" }
+
+test "Alt-b, Alt-u, Alt-q and Alt-Enter change nothing, and Alt-1 takes nothing" {
+  run_as_written()
+  presses: List<Text> = ["31  ", alt(each("b", "u", "q", "\r"))]
+  screen = screen_after(presses)
+  expect screens.read_cast(screen, "Larks")[0].pieces[2] == "red Rococo"
+  expect screen.contains("29 in the trunk") and screen.contains("b put back")
+
+  after_b = screen_after(presses + ["b", alt("1")])
+  expect after_b.contains("The Larks put back the red Rococo shoes.")
+  expect after_b.contains("30 in the trunk")
+}
+
+test "Alt-b leaves the picker open, and Esc by itself closes it" {
+  run_as_written()
+  picker = "Which shoes for the Bride?"
+  expect screen_after(["31 ", alt("b")]).contains(picker)
+  expect not screen_after(["31 ", alt("b"), screens.escape]).contains(picker)
+  expect screen_after(["31 ", alt("b"), screens.escape, "b"])
+    .contains("The Larks put back the red Rococo shoes.")
 }

@@ -101,7 +101,7 @@ fn drawn_by(presses: [Text]) -> List<u8> {
   Stdout.out = []
   for at, press in presses { Stdin.after(500ms * (at + 1), press) }
   Stdin.after(500ms * (presses.size + 1), "\x03")
-  expect main() == 130
+  expect main() == 130 and Stdin.scheduled.is_empty()
   copy Stdout.out.cut_bytes("\x1b[?1049l").0
 }
 
@@ -133,4 +133,33 @@ test "Alt-b leaves the picker open, and Esc by itself closes it" {
   expect not screen_after(["31 ", alt("b"), screens.escape]).contains(picker)
   expect screen_after(["31 ", alt("b"), screens.escape, "b"])
     .contains("The Larks put back the red Rococo shoes.")
+}
+
+// What to type to get to each screen, and some words that it has.
+const routes: List<(Text, Text)> = [
+  ("", "ONE WARDROBE"),
+  ("?", "How to play"),
+  ("3", "take a garment"),
+  ("3\t", "Owls   scene"),
+  ("31  ", "b put back"),
+  ("31 ", "Which shoes"),
+  ("3{"1\r".repeat(4)}h", "Newly dressed"),
+  ("3q", "Abandon this game?"),
+  ("1{"123\r  ".repeat(24)}", "WARDROBE PLAN"),
+  ("3{"123\r".repeat(48)}", "It's a draw."),
+]
+
+test "on every screen, no key that's pressed with Alt changes anything" {
+  run_as_written()
+  (route, words) = each(routes)
+
+  // Some terminals put Esc before any key, and others mark an arrow as modified.
+  arrows: List<Text> = [screens.up, screens.down, screens.left, screens.right]
+  keys = List.filled_by(128, code => "{Char(u8(code))}") + arrows + ["é", "\x1b[3~", "\x1b[F"]
+  with_alt = keys.map(key => alt(key)) + arrows.map(arrow => arrow.replace("[", "[1;3"))
+
+  // The pauses let the rack finish turning, so that nothing more should be drawn.
+  start: List<Text> = [route, "", "", ""]
+  expect screen_after(start).contains(words)
+  expect drawn_by(start + with_alt) == drawn_by(start)
 }

@@ -49,7 +49,8 @@
 - In a window under 80 by 24, the game pauses. There q asks "Abandon this game? (y/n)", whatever box is
   open. It quits at once before a game has started, or once it's over. Ctrl-C always quits at once.
 - That question stays until it's answered, however the window is resized. y quits, and any other key
-  withdraws it and brings back the box that was open.
+  withdraws it and brings back the box that was open. Keys with Alt or Ctrl, Shift-Tab and shifted
+  arrows are ignored there, as they are everywhere, apart from Ctrl-C, Ctrl-Z and Ctrl-L.
 - A game that's abandoned isn't saved.
 - Director's notes start off, and the menu's choice carries into later games.
 - A seed deals the same plays and racks with notes on or off. Each of its games always has the same

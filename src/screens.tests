@@ -56,6 +56,11 @@ pub fn render(edit session: ui.Session, edit app: App) -> Text {
 // Returns the text on the screen after these keys are typed in a session that's under way.
 pub fn send(edit session: ui.Session, edit app: App, keys: Str) -> Text {
   session.send_keys(keys)
+  if keys.ends_with(escape) {
+    _ = render(edit session, edit app)
+    session.advance(view.escape_wait)
+  }
+
   render(edit session, edit app)
 }
 

@@ -423,6 +423,20 @@ test "through any keys, resizes and waits, only y at the question abandons a gam
   }
 }
 
+test "in a window that's too small, a key with Alt neither asks the question nor answers it" {
+  var app = started(1)
+  screen = type_keys(edit app, each("", "q"), (79, 24))
+  expect type_keys(edit app, "{escape}{each("q", "y", "n", escape)}", (79, 24)) == screen
+  expect not app.has_quit
+}
+
+test "a key that comes while Esc is being held acts after it" {
+  var app = started(7), session = ui.Session.new((80, 24))
+  _ = send(edit session, edit app, "1 ")
+  session.send_event(:key(:escape, :plain))
+  expect send(edit session, edit app, "b").contains("The Larks put back the red Rococo shoes.")
+}
+
 test "before a game has started or once it's over, q quits at once from a window that's too small" {
   (win, draw) = ("1{"123\r  ".repeat(24)}", "3{"123\r".repeat(48)}")
   var app = App.new(1), session = ui.Session.new((80, 24))

@@ -351,3 +351,36 @@ test "b says why a draft that struck a note stands, and changes nothing" {
   expect screen.contains("Struck: The Queen wears red")
   expect app.game == before.game and app.fitting == before.fitting and app.fitting != empty_plan
 }
+
+fn line_of_keys(screen: Str) -> Str { screen.lines()[23].trim() }
+
+test "the line of keys has every key but b after a draft that struck a note, and b again next turn" {
+  var app = after_keys(532, "d33\r1\r2\r1\r1\r1\r")
+  screen = screens.type_keys(edit app, "3")
+  expect screen.contains("The Larks take the red Rococo hat.")
+  expect screen.contains("Struck: The Parson wears red")
+  expect line_of_keys(screen)
+    == "←↑↓→ move  Space put on  x off  u undo  h hint  Enter end  ? rules"
+  expect screens.type_keys(edit app, "b")
+    .contains("That draft struck a director's note, so it can't be put back.")
+
+  expect line_of_keys(screens.type_keys(edit app, "\r1")).contains("b put back")
+  expect screens.type_keys(edit app, "b").contains("The Owls put back the green Deco hat.")
+}
+
+const strike_warning = "Taking it strikes a rival's note, so it can't be put back."
+
+test "a hint says on a line of its own that its draft would strike a note" {
+  var app = after_keys(2246, "d31\r1\r2\r1\r3\r2\r3\r1\r1\r")
+  harmless = screens.type_keys(edit app, "h")
+  expect harmless.contains("The gold Tudor hat on hook 1") and not harmless.contains("Taking it")
+
+  _ = screens.type_keys(edit app, screens.escape)
+  hint = screens.type_keys(edit app, "3\rh", each(screens.windows))
+  expect hint.contains("The blue Greek shoes on hook 2") and hint.contains("Newly dressed: Fool ")
+  expect hint.lines().any(line => line.replace("│", "").trim() == strike_warning)
+
+  screen = screens.type_keys(edit app, "\r")
+  expect screens.read_cast(hint, "After") == screens.cast_rows(app.wardrobe().play, app.fitting)
+  expect screen.contains("Struck: The Thief wears blue") and not screen.contains("b put back")
+}

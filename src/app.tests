@@ -384,3 +384,48 @@ test "a hint says on a line of its own that its draft would strike a note" {
   expect screens.read_cast(hint, "After") == screens.cast_rows(app.wardrobe().play, app.fitting)
   expect screen.contains("Struck: The Thief wears blue") and not screen.contains("b put back")
 }
+
+test "all through a game, the line of keys lists b exactly when b would put the garment back" (
+  seed: Int,
+) {
+  set_time_limit(120s)
+  var rng = random.new(seed)
+  for start in turns(seed, they_dress: false, has_notes: true) {
+    for hook in ['1', '2', '3'] {
+      var app = copy start
+      app.press(:char(hook))
+
+      // The player may go on to try something on, open a box or end the turn.
+      for _ in 0..rng.below(3) { app.press(keys[rng.below(keys.size)]) }
+      is_listed = line_of_keys(screens.screen_of(app)).contains("b put back")
+      owned = app.wardrobe().garments.size
+      app.press(:char('b'))
+      expect is_listed == (app.wardrobe().garments.size < owned)
+    }
+  }
+}
+
+test "a hint warns exactly when following it strikes a note, and b is then refused" {
+  set_time_limit(120s)
+  var warnings = 0
+  for seed in 0..20 {
+    var apps = turns(seed, they_dress: true, has_notes: true)
+    for edit app in apps {
+      is_warned = screens.type_keys(edit app, "h").contains(strike_warning)
+      if app.dialog is not :hint(_) { continue }
+      notes = app.notes()
+      app.press(:enter)
+      expect is_warned == (app.notes() != notes)
+      if is_warned { warnings += 1 }
+
+      // Once the garment has been taken, no hint names a hook.
+      var undone = copy app
+      expect not screens.type_keys(edit undone, "uh").contains(strike_warning)
+
+      app.press(:char('b'))
+      expect is_warned == (app.game.phase is :dressing)
+    }
+  }
+
+  expect warnings > 0
+}

@@ -1,10 +1,7 @@
 # Notes
 
 ## Open questions
-- Should a draft that strikes a director's note be allowed to be put back? The ticket lets a person
-  put back any draft, and doesn't mention notes. But the note would then either come back, or stay
-  struck though the rival hasn't all four, and rule 9 allows neither. So for now b refuses just those
-  drafts. To allow them, rule 9 would have to say that a strike is final only once its turn has ended.
+None.
 
 ## Rules that must always hold
 1. No garment is worn by two characters in the same scene.
@@ -21,9 +18,10 @@
    garment changes hands across a straight-on.
 9. A color or period note is struck exactly when a draft gives the other company all four hats, coats
    or shoes of that color or period, and its role calls for that kind. It never comes back, and no
-   costume changes with it. A straight-on is never struck.
+   costume changes with it. A straight-on is never struck. A draft that strikes a note stands.
 10. With notes on or off, no move dresses more roles than the hint does.
 11. Whatever the window's size, q never abandons a game without asking.
+12. While a person is dressing, the line of keys lists b exactly when b would put the garment back.
 
 ## Other rules
 - If the garments run out first, the game is a draw, even if one company has dressed more.
@@ -39,6 +37,8 @@
   other side of a straight-on from it.
 - After a draft that struck a note, b says "That draft struck a director's note, so it can't be put
   back." The company keeps the garment, and whatever it has tried on.
+- A hint that names a hook whose draft would strike a note says "Taking it strikes a rival's note, so it
+  can't be put back." That has no effect on which hook or costumes a hint chooses.
 - When a garment is put back, the rack is shown where it stood at once, and isn't seen to turn.
 - A hint names a garment only if fewer roles could be dressed without it. After that, it leaves the
   finished costumes that are laid down alone if it can, and chooses among garments to do so.

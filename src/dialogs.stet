@@ -74,6 +74,9 @@ pub fn hint(app: App, hint: Hint, area: (Int, Int)) -> Frame {
   newcomers = wardrobes.finished_roles(hint.plan)
     .filter(role => not wardrobes.is_finished(wardrobe.plan, role))
   frame.put(2, 2, "Newly dressed: {names(wardrobe.play, newcomers)}", paint.plain)
+  if hint.pick is some(pick) and app.game.would_strike(pick.hook) {
+    frame.put(2, 3, "Taking it strikes a rival's note, so it can't be put back.", paint.warning)
+  }
 
   var cast = board.cast(wardrobe, hint.plan, "After")
   board.mark_changes(edit cast, wardrobe.play, app.shown_plan(), hint.plan)

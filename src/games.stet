@@ -166,9 +166,19 @@ spec fn has_only_lost_notes(before: Wardrobe, after: Wardrobe, rival_owns: [Garm
     and director.has_relented(before.play.notes, after.play.notes, rival_owns)
 }
 
+// Returns whether drafting from this hook now would strike a note, and so couldn't be put back.
+pub fn Game.would_strike(self, hook: Hook) -> Bool {
+  var after = self
+  after.draft(hook) is not none and not after.can_put_back()
+}
+
+pub fn Game.can_put_back(self) -> Bool { @rack_before is not none }
+
 // Undoes this turn's draft, and returns its garment. Returns none if there's been no draft on this
 // turn, or it struck a note.
 pub fn Game.put_back(edit self) -> Garment? {
+  claim (result is not none) == (old self).can_put_back()
+
   // Only a turn that hasn't ended can be taken back.
   claim if old @phase is not :dressing { result is none }
   claim if result is none { self == old self }
@@ -185,7 +195,8 @@ pub fn Game.put_back(edit self) -> Garment? {
 }
 
 // Any draft that strikes no note can be put back, and the whole game is then just as it was, down
-// to the order of the trunk. One that strikes a note stands. This is only here to be proved.
+// to the order of the trunk. One that strikes a note stands, and `would_strike` says so beforehand.
+// This is only here to be proved.
 pub fn putting_back_undoes_a_draft(before: Game, hook: Hook) -> Bool {
   claim result
 
@@ -193,9 +204,9 @@ pub fn putting_back_undoes_a_draft(before: Game, hook: Hook) -> Bool {
   garment = game.draft(hook) else return true
   other = opposite(before.turn)
   if game.wardrobes[other].play.notes == before.wardrobes[other].play.notes {
-    game.put_back() == garment and game == before
+    not before.would_strike(hook) and game.put_back() == garment and game == before
   } else {
-    game.put_back() is none
+    before.would_strike(hook) and game.put_back() is none
   }
 }
 

@@ -146,7 +146,7 @@ fn keys(app: App) -> List<(Str, Str)> {
       ("h", "hint"),
       ("Enter", "end"),
       ("?", "rules"),
-    ]
+    ].filter(((key, _)) => key != "b" or app.game.can_put_back())
     (:closed, :won) => [
       ("p", "wardrobe plan"),
       ("n", "new game"),

@@ -509,7 +509,7 @@ test "a draft that strikes both notes announces both" {
   expect screen.contains("Struck: The Queen wears red, The Fool wears Tudor")
 }
 
-test "the line of keys has b just while a person is dressing, and fits in 80 columns" {
+test "the line of keys has b only while a person is dressing, and fits in 80 columns" {
   var app = started(7, :apprentice)
   expect not type_keys(edit app, "").contains("b put back")
   expect type_keys(edit app, "1").lines()[23].trim()

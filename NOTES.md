@@ -22,6 +22,7 @@ None.
 10. With notes on or off, no move dresses more roles than the hint does.
 11. Whatever the window's size, q never abandons a game without asking.
 12. While a person is dressing, the line of keys lists b exactly when b would put the garment back.
+13. The two companies' notes differ in color and in period.
 
 ## Other rules
 - If the garments run out first, the game is a draw, even if one company has dressed more.
@@ -56,7 +57,7 @@ None.
 - A seed deals the same plays and racks with notes on or off. Each of its games always has the same
   notes, whether or not the earlier ones were played with theirs.
 - Each company has a color note, a period note for another role, and a straight-on. Both have them on
-  the same rows and after the same scene, but their colors differ, and so do their periods.
+  the same rows and after the same scene.
 - No straight-on is dealt that would leave no two roles able to share.
 - A garment that breaks a note is marked in the picker, and can be tried on. The cast marks a broken
   note, and a refusal names it, ahead of anything else that's wrong.

@@ -57,6 +57,8 @@ pub fn App.new(seed: Int) -> App {
 }
 
 pub fn App.start(edit self, computer: Skill?) {
+  claim if @has_notes { @game.has_fair_notes() }
+
   if @has_notes {
     // Notes have a generator of their own, so that they don't change the deals of later games.
     var spare = copy @rng

@@ -429,3 +429,35 @@ test "a hint warns exactly when following it strikes a note, and b is then refus
 
   expect warnings > 0
 }
+
+// Reads the note beside each role of both casts, with the Larks' first.
+fn notes_shown(take app: App) -> List<List<Text>> {
+  var shown = app
+  views = [screens.screen_of(shown), screens.type_keys(edit shown, "\t")]
+  [0, 1].map(seat => {
+    screen = views[if seat == shown.game.turn { 0 } else { 1 }]
+    screens.read_notes(screen, games.company_names[seat])[..cast_size].list()
+  })
+}
+
+test "with seed 2246, the Larks' Page wears red and the Owls' Thief wears blue" {
+  app = after_keys(2246, "d3")
+  expect app.game.wardrobes.map(wardrobe => "{wardrobe.play.name(4)}") == ["Page", "Thief"]
+  expect notes_shown(app).map(notes => notes[4]) == ["red", "blue"]
+}
+
+test "when play begins, the two casts show different colors and periods, whoever goes first" (
+  seed: Int,
+) {
+  var app = App { ..App.new(seed), has_notes: true }
+  first = each(0..2)
+  if first == 1 { app.deal_again() }
+  app.press(:char(each('1', '2', '3')))
+  expect app.game.turn == first
+
+  casts = notes_shown(app)
+  for names in [["red", "gold", "green", "blue"], ["Greek", "Tudor", "Rococo", "Deco"]] {
+    shown = casts.map(notes => notes.filter(note => names.any(name => name == note)))
+    expect shown[0].size == 1 and shown[1].size == 1 and shown[0] != shown[1]
+  }
+}

@@ -6,18 +6,7 @@ import ./plays { Note, Notes, Play, Role, SceneBreak, calls_for, cast_size }
 // Returns each company's notes, for two plays that have this one's chart.
 pub fn deal(edit rng: random.Rng, play: Play) -> [Notes; 2] {
   claim every notes in result { notes.are_all_in_force() }
-
-  // The companies' notes are on the same rows and at the same break, but never ask for the same.
-  claim every role: Role {
-    match (result[0].by_role[role]?.theme, result[1].by_role[role]?.theme) {
-      (none, none) => true
-      (some(:color(one)), some(:color(other))) => one != other
-      (some(:period(one)), some(:period(other))) => one != other
-      else => false
-    }
-  }
-
-  claim result[0].straight_on is not none and result[0].straight_on == result[1].straight_on
+  claim are_fair(result[0], result[1])
 
   rows = rng.sample(plays.roles, 2)
   colors = rng.sample(Color.all, 2)
@@ -33,6 +22,32 @@ pub fn deal(edit rng: random.Rng, play: Play) -> [Notes; 2] {
   }
 
   both
+}
+
+// Both companies have a color note and a period note on the same rows, and a straight-on at the
+// same break, but they're never asked for the same.
+pub spec fn are_fair(larks: Notes, owls: Notes) -> Bool {
+  differ(larks, owls)
+    and (any role: Role { larks.by_role[role]?.theme is some(:color(_)) })
+    and (any role: Role { larks.by_role[role]?.theme is some(:period(_)) })
+    and larks.straight_on is not none
+    and larks.straight_on == owls.straight_on
+    and every role: Role {
+      match (larks.by_role[role]?.theme, owls.by_role[role]?.theme) {
+        (none, none) | (some(:color(_)), some(:color(_))) => true
+        (some(:period(_)), some(:period(_))) => true
+        else => false
+      }
+    }
+}
+
+// No color or period is in the notes of both companies, whichever roles those are for.
+pub spec fn differ(larks: Notes, owls: Notes) -> Bool {
+  every one: Role {
+    every other: Role {
+      if larks.by_role[one] is some(note) { owls.by_role[other]?.theme != note.theme }
+    }
+  }
 }
 
 // Returns whether some two roles could still share a garment, with a straight-on here.

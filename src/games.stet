@@ -46,6 +46,8 @@ pub type Game {
     }
   }
 
+  claim director.differ(@wardrobes[0].play.notes, @wardrobes[1].play.notes)
+
   claim if @phase is :drafting { @rack.has_offer(@turn) }
   claim if @phase is :dressing { @rack.is_bare() or @rack.has_offer(opposite(@turn)) }
   claim if @phase is :drawn { @rack.is_bare() }
@@ -89,6 +91,7 @@ pub fn Game.new(bill: [Play; 2], stock: [Garment], first: Seat) -> Game {
   proved require stock.size == garments.deck_size
   proved require every garment: Garment { stock.count(card => card == garment) == 1 }
   proved require every play in bill { play.notes.are_all_in_force() }
+  proved require director.differ(bill[0].notes, bill[1].notes)
   claim result.turn == first and result.phase is :drafting
   claim every seat in 0..2 {
     result.wardrobes[seat].play == bill[seat] and result.wardrobes[seat].garments.is_empty()
@@ -106,11 +109,16 @@ pub fn Game.new(bill: [Play; 2], stock: [Garment], first: Seat) -> Game {
 pub fn Game.deal_notes(edit self, edit rng: random.Rng) {
   require @wardrobes[0].garments.is_empty() and @wardrobes[1].garments.is_empty()
   claim @rack == old @rack
+  claim @has_fair_notes()
 
   proof director.nothing_is_hoarded_yet(@wardrobes[0].garments)
   [larks, owls] = director.deal(edit rng, @wardrobes[0].play)
   @wardrobes[0].give_notes(larks)
   @wardrobes[1].give_notes(owls)
+}
+
+pub spec fn Game.has_fair_notes(self) -> Bool {
+  director.are_fair(@wardrobes[0].play.notes, @wardrobes[1].play.notes)
 }
 
 pub fn Game.is_over(self) -> Bool { @phase is :won | :drawn }

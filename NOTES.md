@@ -59,6 +59,8 @@ None.
 - Each company has a color note, a period note for another role, and a straight-on. Both have them on
   the same rows and after the same scene.
 - No straight-on is dealt that would leave no two roles able to share.
+- If two notes together leave a company unable to win, neither is struck, and play goes on. A bare rack
+  is still a draw.
 - A garment that breaks a note is marked in the picker, and can be tried on. The cast marks a broken
   note, and a refusal names it, ahead of anything else that's wrong.
 - A struck note is announced from the draft that strikes it until the next draft, even if that one is

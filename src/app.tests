@@ -461,3 +461,11 @@ test "when play begins, the two casts show different colors and periods, whoever
     expect shown[0].size == 1 and shown[1].size == 1 and shown[0] != shown[1]
   }
 }
+
+test "if two notes together leave a company unable to win, neither is struck and it's a draw" {
+  // The Owls' Empress and Thief share a scene, and end up both needing the red Deco coat.
+  app = after_keys(206, "d2{"123\r  ".repeat(24)}")
+  expect app.game.phase is :drawn and finished_roles(app.game.wardrobes[1].plan).size == 5
+  expect app.game.wardrobes[1].play.notes_in_force()
+    == ["The Empress wears red", "The Thief wears Deco"]
+}

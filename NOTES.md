@@ -1,8 +1,5 @@
 # Notes
 
-## Open questions
-None.
-
 ## Rules that must always hold
 1. No garment is worn by two characters in the same scene.
 2. A costume that's laid down matches in color or in period, and uses only that company's garments.
@@ -27,45 +24,31 @@ None.
 ## Other rules
 - If the garments run out first, the game is a draw, even if one company has dressed more.
 - The company that goes second gets no last turn after the first has won.
+- If two notes together leave a company unable to win, neither is struck.
 - The deck has one garment for each of 3 kinds, 4 colors and 4 periods. The rack holds 18 of them.
-- Both plays in a game have the same scene chart, and every chart can be dressed with nine garments.
-- Nothing is hidden but the order of the trunk, and the computer doesn't look at that.
-- A hook is refilled from the trunk at once. When the trunk is empty, the rack turns on past any empty
-  section.
-- Garments are never discarded, and a company may keep any number that nobody wears.
-- An unfinished costume may be laid down if its pieces match so far, and may be taken apart later.
-- Putting a garment on a role takes it off anyone who shares a scene with that role, or is on the
-  other side of a straight-on from it.
-- After a draft that struck a note, b says "That draft struck a director's note, so it can't be put
-  back." The company keeps the garment, and whatever it has tried on.
-- A hint that names a hook whose draft would strike a note says "Taking it strikes a rival's note, so it
-  can't be put back." That has no effect on which hook or costumes a hint chooses.
-- When a garment is put back, the rack is shown where it stood at once, and isn't seen to turn.
-- A hint names a garment only if fewer roles could be dressed without it. After that, it leaves the
-  finished costumes that are laid down alone if it can, and chooses among garments to do so.
-- A hint starts from the costumes that are laid down. So it may redo one that the player finished on
-  this turn, and call that role newly dressed. It shows the change.
 - The Larks go first in the first game, and the companies alternate after that.
 - The computer plays the Owls. If it wins, its plan is shown and printed too.
-- In a window under 80 by 24, the game pauses. There q asks "Abandon this game? (y/n)", whatever box is
-  open. It quits at once before a game has started, or once it's over. Ctrl-C always quits at once.
-- That question stays until it's answered, however the window is resized. y quits, and any other key
-  withdraws it and brings back the box that was open. Keys with Alt or Ctrl, Shift-Tab and shifted
-  arrows are ignored there, as they are everywhere, apart from Ctrl-C, Ctrl-Z and Ctrl-L.
-- A game that's abandoned isn't saved.
-- Director's notes start off, and the menu's choice carries into later games.
-- A seed deals the same plays and racks with notes on or off. Each of its games always has the same
-  notes, whether or not the earlier ones were played with theirs.
-- Each company has a color note, a period note for another role, and a straight-on. Both have them on
-  the same rows and after the same scene.
-- No straight-on is dealt that would leave no two roles able to share.
-- If two notes together leave a company unable to win, neither is struck, and play goes on. A bare rack
-  is still a draw.
+- Both plays in a game have the same scene chart, and every chart can be dressed with nine garments.
+- Nothing is hidden but the order of the trunk, and the computer doesn't look at that.
+- Garments are never discarded, and a company may keep any number that nobody wears.
+- An unfinished costume may be laid down if its pieces match so far, and may be taken apart later.
+- When a garment is put back, the rack is shown where it stood at once, and isn't seen to turn.
+- A hint starts from the costumes that are laid down. So it may redo one that the player finished on
+  this turn, and call that role newly dressed.
+- During a game, q asks "Abandon this game? (y/n)", and it quits at once before a game or after one.
+  In a window under 80 by 24 the game pauses, and q does that whatever box is open. The question stays
+  through any resizing. y quits without saving, and any other key brings back the box that was open.
+- Keys with Ctrl, Shift-Tab and shifted arrows are ignored, even at that question. The exceptions are
+  Ctrl-C, which always quits at once, Ctrl-Z, which suspends the game, and Ctrl-L, which redraws it.
+- Director's notes start off, and the menu's choice carries into later games. Each of a seed's games
+  always has the same notes, whether or not the earlier ones were played with theirs.
 - A garment that breaks a note is marked in the picker, and can be tried on. The cast marks a broken
   note, and a refusal names it, ahead of anything else that's wrong.
-- A struck note is announced from the draft that strikes it until the next draft, even if that one is
-  then put back.
-- Hints and both computer levels go by the notes in force. In weighing what to send the player, the
-  master also allows for the player's notes, and for any that its draft would strike.
+- A hint chooses its hook and costumes whether or not its draft would strike a note, and then warns
+  "Taking it strikes a rival's note, so it can't be put back." After such a draft, b says "That draft
+  struck a director's note, so it can't be put back.", and the company keeps whatever it has tried on.
+  The note is announced until the next draft, even if that one is then put back.
+- Both computer levels go by the notes in force. In weighing what to send the player, the master also
+  allows for the player's notes, and for any that its draft would strike.
 - The wardrobe plan lists the winner's color note, period note and straight-on, in that order, with
   "(struck)" after any that was.

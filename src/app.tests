@@ -1,5 +1,5 @@
 import ./samples { card, cards, costume_of }
-import ./screens { turns }
+import ./screens { after_keys, app_at, draw_game, line_of_keys, lose_game, turns }
 
 // Returns the app just after this company has won a game between two people.
 fn won_by(seat: Seat) -> App {
@@ -49,7 +49,7 @@ test "after a second win, p shows the second plan, and both are kept to be print
   first = won_by(0)
   var app = copy first
   for key in ['n', '2'] { app.press(:char(key)) }
-  _ = screens.type_keys(edit app, "123\r  ".repeat(24))
+  _ = screens.type_keys(edit app, lose_game)
   second = printout.wardrobe_plan(app.game.wardrobes[1], "Owls")
   expect app.printouts == [first.printouts[0], second]
   expect app.printout_lines().join("\n") == second
@@ -139,12 +139,6 @@ test "a note that the last draft of a game struck isn't announced in the next ga
   expect not screens.type_keys(edit app, "n3").contains("Struck")
 }
 
-fn after_keys(seed: Int, typed: Str) -> App {
-  var app = App.new(seed)
-  _ = screens.type_keys(edit app, typed)
-  app
-}
-
 fn App.notes(self) -> List<plays.Notes> { @game.wardrobes.map(wardrobe => wardrobe.play.notes) }
 
 test "d turns the notes on and off, and seed 7 deals the same play and rack either way" {
@@ -163,7 +157,7 @@ test "d turns the notes on and off, and seed 7 deals the same play and rack eith
 
 test "the choice carries into the next game, whose deal doesn't depend on the last one's notes" {
   seed = each(0..4)
-  to_menu = "{"123\r".repeat(48)}n"
+  to_menu = "{draw_game}n"
   without = after_keys(seed, "3{to_menu}3")
   carried = after_keys(seed, "d3{to_menu}3")
   expect carried.game == after_keys(seed, "3{to_menu}d3").game
@@ -340,7 +334,7 @@ test "b says why a draft that struck a note stands, and changes nothing" {
     "red Greek hat, red Rococo hat, red Deco hat, gold Tudor coat",
     "red Tudor hat, gold Deco hat, green Deco hat",
   )
-  var app = App { ..screens.started(1), game }
+  var app = app_at(game)
   expect screens.type_keys(edit app, "2b").contains("The Owls put back the gold Deco hat.")
 
   // The fourth red hat is taken and something is tried on, by hand or by following a hint.
@@ -351,8 +345,6 @@ test "b says why a draft that struck a note stands, and changes nothing" {
   expect screen.contains("Struck: The Queen wears red")
   expect app.game == before.game and app.fitting == before.fitting and app.fitting != empty_plan
 }
-
-fn line_of_keys(screen: Str) -> Str { screen.lines()[23].trim() }
 
 test "the line of keys has every key but b after a draft that struck a note, and b again next turn" {
   var app = after_keys(532, "d33\r1\r2\r1\r1\r1\r")
@@ -464,7 +456,7 @@ test "when play begins, the two casts show different colors and periods, whoever
 
 test "if two notes together leave a company unable to win, neither is struck and it's a draw" {
   // The Owls' Empress and Thief share a scene, and end up both needing the red Deco coat.
-  app = after_keys(206, "d2{"123\r  ".repeat(24)}")
+  app = after_keys(206, "d2{lose_game}")
   expect app.game.phase is :drawn and finished_roles(app.game.wardrobes[1].plan).size == 5
   expect app.game.wardrobes[1].play.notes_in_force()
     == ["The Empress wears red", "The Thief wears Deco"]

@@ -1,8 +1,7 @@
 // These read the whole screen, so they also see which company's things the view passes in.
-import ./app { App }
 import ./games { company_names }
 import ./screens {
-  cast_rows, down, read_cast, read_rack, screen_of, started, turns, type_keys, windows,
+  app_at, cast_rows, down, read_cast, read_rack, screen_of, started, turns, type_keys, windows,
 }
 import ./samples
 
@@ -22,7 +21,7 @@ test "the scene chart has each role's dots beside its name" {
 test "the cursor is on its role's row, and adds no dot to any chart" {
   play = Play { ..samples.crown, chart: each(plays.charts) }
   role = each(plays.roles)
-  var app = App { ..started(1), game: Game.new([play, play], garments.deck(), 0) }
+  var app = app_at(Game.new([play, play], garments.deck(), 0))
   screen = type_keys(edit app, "1{down.repeat(role)}")
   expect screen.contains("›{play.name(role)} ")
   expect read_cast(screen, "Larks") == cast_rows(play, wardrobes.empty_plan)
@@ -31,7 +30,7 @@ test "the cursor is on its role's row, and adds no dot to any chart" {
 test "the cursor lights up everyone's dots in just its role's scenes" {
   play = Play { ..samples.crown, chart: each(plays.charts) }
   role = each(plays.roles)
-  var app = App { ..started(1), game: Game.new([play, play], garments.deck(), 0) }
+  var app = app_at(Game.new([play, play], garments.deck(), 0))
   _ = type_keys(edit app, "1{down.repeat(role)}")
 
   var lit_only = ""
@@ -207,7 +206,7 @@ test "on every turn, each cast has its own notes, if any, with a cross on just t
 
 test "a struck note can be told from one in force without color" {
   game = samples.owls_hoarding("red Greek hat, red Rococo hat, red Deco hat", "red Tudor hat")
-  var app = App { ..started(1), game }
+  var app = app_at(game)
   expect screens.read_notes(type_keys(edit app, "1\rh"), each("Larks", "After"))
     == ["✗red", "", "", "", "", "Tudor", "1 2»3 4 5"]
 }

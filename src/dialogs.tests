@@ -1,7 +1,7 @@
 import ./dresser
 import ./games { company_names }
 import ./samples { costume_of, fool, herald, queen, usurper }
-import ./screens { CastRow, cast_rows, read_cast, read_marks, turns, type_keys, windows }
+import ./screens { CastRow, app_at, cast_rows, read_cast, read_marks, turns, type_keys, windows }
 
 // The Larks have taken the shoes that the Fool needs, and are trying on pieces that are in the way.
 fn with_wrong_fitting() -> App {
@@ -137,7 +137,7 @@ test "the computer's rearrangement is shown and marked before it's laid down" {
 
 test "the picker's numbers and highlight say which garment a key puts on, even when it has scrolled" {
   hats = garments.deck()[..16].list()
-  var app = App { ..screens.started(1), game: samples.game_owning(hats[..15], hats[15..]) }
+  var app = app_at(samples.game_owning(hats[..15], hats[15..]))
   steps = each(0, 5, 13, 15)
   screen = type_keys(edit app, "1 {screens.down.repeat(steps)}")
   expect screens.highlight(app).2 == hats[steps].name()

@@ -3,7 +3,7 @@ import sockets { FakeSignals }
 import system { FakeEnv, FakeLog, FakeStdin, FakeStdout }
 import unix { FakeTerminal }
 import extra/tui
-import ./screens
+import ./screens { draw_game, lose_game }
 
 with Env = FakeEnv.new(),
   Log = FakeLog.new(),
@@ -11,6 +11,15 @@ with Env = FakeEnv.new(),
   Stdin = FakeStdin { input: [], stays_open: true },
   Stdout, Console = FakeStdout.new(),
   Terminal = FakeTerminal.new()
+
+// The escape code that leaves the full screen. The game is drawn before it, and plans are printed
+// after it.
+const put_screen_back = "\x1b[?1049l"
+
+fn printed() -> List<u8> {
+  (_, some(after)) = Stdout.out.cut_bytes(put_screen_back) else panic("the screen wasn't put back")
+  copy after
+}
 
 test "q quits, and the terminal is put back" {
   // If the q were lost, the program would rightly keep running.
@@ -43,27 +52,24 @@ test "the winner's plan is printed after the screen is put back, even at Ctrl-C"
   run_as_written()
   Env.arguments = ["--seed", "1"]
   Stdin.after(500ms, "1")
-  Stdin.after(1s, "123\r  ".repeat(24))
+  Stdin.after(1s, lose_game)
   Stdin.after(2s, each("q", "\x03"))
   _ = main()
-  (_, printed) = Stdout.out.cut_bytes("\x1b[?1049l")
-  expect printed is some(text) and text.contains("WARDROBE PLAN") and text.contains("Quick changes")
+  expect printed().contains("WARDROBE PLAN") and printed().contains("Quick changes")
 }
 
 test "every win's plan is printed, in order, from the deals that the seed gives" {
   run_as_written()
-  losing_game = "123\r  ".repeat(24)
   var twin = App.new(7)
-  _ = screens.type_keys(edit twin, "1{losing_game}n1{losing_game}")
+  _ = screens.type_keys(edit twin, "1{lose_game}n1{lose_game}")
   expect twin.printouts.size == 2
 
   Env.arguments = ["--seed", "7"]
   Stdin.after(500ms, "1")
-  Stdin.after(1s, "{losing_game}n1{losing_game}")
+  Stdin.after(1s, "{lose_game}n1{lose_game}")
   Stdin.after(2s, "q")
   expect main() == 0
-  (_, printed) = Stdout.out.cut_bytes("\x1b[?1049l")
-  expect printed is some(text) and text.ends_with("{twin.printouts.join("\n\n")}\n\n")
+  expect printed().ends_with("{twin.printouts.join("\n\n")}\n\n")
 }
 
 test "with its output sent to a file or a printer, it still plays and prints the plan" {
@@ -71,11 +77,10 @@ test "with its output sent to a file or a printer, it still plays and prints the
   Terminal.has_piped_output = true
   Env.arguments = ["--seed", "1"]
   Stdin.after(500ms, "1")
-  Stdin.after(1s, "123\r  ".repeat(24))
+  Stdin.after(1s, lose_game)
   Stdin.after(2s, "q")
   expect main() == 0
-  (_, printed) = Stdout.out.cut_bytes("\x1b[?1049l")
-  expect printed is some(text) and text.contains("WARDROBE PLAN")
+  expect printed().contains("WARDROBE PLAN")
 }
 
 test "quitting from a window that's too small is a success, and prints the plans of earlier wins" {
@@ -85,13 +90,12 @@ test "quitting from a window that's too small is a success, and prints the plans
   // It's quit at the win, or in the middle of the next game.
   (after_win, to_quit) = each(("", "q"), ("n3", "qy"))
   Stdin.after(500ms, "1")
-  Stdin.after(1s, "{"123\r  ".repeat(24)}{after_win}")
+  Stdin.after(1s, "{lose_game}{after_win}")
   Terminal.after(2s, 79, 24)
   Signals.after(2s, :winch)
   Stdin.after(3s, to_quit)
   expect main() == 0
-  (_, printed) = Stdout.out.cut_bytes("\x1b[?1049l")
-  expect printed is some(text) and text.contains("WARDROBE PLAN")
+  expect printed().contains("WARDROBE PLAN")
 }
 
 // Runs the program with seed 7, types these half a second apart, and then presses Ctrl-C. Returns
@@ -102,7 +106,7 @@ fn drawn_by(presses: [Text]) -> List<u8> {
   for at, press in presses { Stdin.after(500ms * (at + 1), press) }
   Stdin.after(500ms * (presses.size + 1), "\x03")
   expect main() == 130 and Stdin.scheduled.is_empty()
-  copy Stdout.out.cut_bytes("\x1b[?1049l").0
+  copy Stdout.out.cut_bytes(put_screen_back).0
 }
 
 fn screen_after(presses: [Text]) -> Text {
@@ -145,8 +149,8 @@ const routes: List<(Text, Text)> = [
   ("31 ", "Which shoes"),
   ("3{"1\r".repeat(4)}h", "Newly dressed"),
   ("3q", "Abandon this game?"),
-  ("1{"123\r  ".repeat(24)}", "WARDROBE PLAN"),
-  ("3{"123\r".repeat(48)}", "It's a draw."),
+  ("1{lose_game}", "WARDROBE PLAN"),
+  ("3{draw_game}", "It's a draw."),
 ]
 
 test "on every screen, no key that's pressed with Alt changes anything" {

@@ -5,6 +5,7 @@ import extra/term_ui as ui
 import extra/tui
 import ./app { App }
 import ./dresser
+import ./games { Game }
 import ./garments { Kind }
 import ./plays { Play, Role }
 import ./rival
@@ -18,6 +19,13 @@ pub const left = "\x1b[D"
 pub const right = "\x1b[C"
 pub const escape = "\x1b"
 
+// Typing 123 takes from the first hook that has a garment. These keys do that on every turn and
+// dress nobody, so they lose a game to the computer, whose turns the two Spaces hurry along.
+pub const lose_game = "123\r  ".repeat(24)
+
+// The same for both companies, which empties the rack and so draws a game between two people.
+pub const draw_game = "123\r".repeat(48)
+
 // The smallest window, the sizes on each side of where the layout spreads out, and a large one.
 pub const windows: List<(Int, Int)> = [(80, 24), (81, 27), (80, 28), (133, 51)]
 
@@ -27,9 +35,12 @@ pub fn started(seed: Int, computer: rival.Skill? = none, has_notes: Bool = false
   app
 }
 
+// Two people have got as far as this.
+pub fn app_at(take game: Game) -> App { App { ..started(1), game } }
+
 // The Larks own these garments, have dressed nobody and are about to draft from `offered`.
 pub fn app_owning(owned: Str, offered: Str, play: Play = samples.crown) -> App {
-  App { ..started(1), game: samples.game_owning(cards(owned), cards(offered), play: play) }
+  app_at(samples.game_owning(cards(owned), cards(offered), play: play))
 }
 
 // Returns the app before each draft of a game between two people, and at its end. They take any
@@ -76,6 +87,13 @@ pub fn type_keys(edit app: App, keys: Str, size: (Int, Int) = (80, 24)) -> Text 
   send(edit session, edit app, keys)
 }
 
+// Returns the app after these keys are typed, starting at the menu.
+pub fn after_keys(seed: Int, keys: Str) -> App {
+  var app = App.new(seed)
+  _ = type_keys(edit app, keys)
+  app
+}
+
 pub fn frame_of(take app: App, size: (Int, Int) = (80, 24)) -> tui.Frame {
   var shown = app, session = ui.Session.new(size)
   session.render((edit provider) => with ui.View = edit provider { view.show(edit shown) })
@@ -95,6 +113,8 @@ pub fn highlight(app: App) -> (Int, Int, Text) {
 
   panic("nothing is highlighted")
 }
+
+pub fn line_of_keys(screen: Str) -> Str { screen.lines()[23].trim() }
 
 // Returns the column where this text starts.
 pub fn column_of(line: Str, text: Str) -> Int {

@@ -1,6 +1,9 @@
 import random
 import ./samples { cards, costume_of, crown, fool, ghost, herald, queen }
-import ./screens { app_owning, down, escape, render, resize, right, send, started, type_keys, up }
+import ./screens {
+  app_at, app_owning, down, draw_game, escape, line_of_keys, lose_game, render, resize, right, send,
+  started, type_keys, up,
+}
 import ./wardrobes { empty_plan }
 import ./garments
 import ./plays
@@ -86,7 +89,7 @@ test "a refusal names the role whose costume is at fault" {
     if plays.calls_for(role, garment.kind) { plan[role].set(garment.kind, garment.look) }
   }
 
-  var app = App { ..started(1), game: samples.game_owning(reds, [odd_hat], plan) }
+  var app = app_at(samples.game_owning(reds, [odd_hat], plan))
   _ = type_keys(edit app, "1")
   app.fitting[role].hat = odd_hat.look
   expect type_keys(edit app, "\r").contains("The {name}'s costume has to be all one")
@@ -102,7 +105,7 @@ test "the picker doesn't open if there's nothing to pick" {
 
 test "the picker scrolls to the last of sixteen hats" {
   hats = garments.deck()[..16].list()
-  var app = App { ..started(1), game: samples.game_owning(hats[..15], hats[15..]) }
+  var app = app_at(samples.game_owning(hats[..15], hats[15..]))
   expect type_keys(edit app, "1 {up}").contains("blue Deco hat")
 }
 
@@ -126,20 +129,6 @@ test "a hint that needs no garment from the rack leaves the choice to the player
   expect type_keys(edit app, "\r\r").contains("Larks ●○○○○○")
 }
 
-// Reads a role's costume off the screen, from the first row that has its name and its scenes.
-fn costume_on(screen: Str, name: Str) -> garments.Costume {
-  row = screen.lines().first_where(line => line.starts_with("│  {name} ") and line.contains("●"))
-    else panic("the {name} isn't shown")
-  var costume = garments.Costume {}
-  for garment in garments.deck() {
-    cell =
-      row.char_list()[27 + 14 * Int(garment.kind)..].first_items(12).map(char => "{char}").join("")
-    if cell.trim() == garment.look.name() { costume.set(garment.kind, garment.look) }
-  }
-
-  costume
-}
-
 test "what a hint shows is exactly what following it lays down, for every role" (seed: Int) {
   set_time_limit(120s)
   var app = started(seed), rng = random.new(seed)
@@ -154,9 +143,7 @@ test "what a hint shows is exactly what following it lays down, for every role" 
     _ = type_keys(edit app, "\r\r")
     wardrobe = app.game.wardrobes[seat]
     expect app.game.phase is not :dressing
-    expect plays.roles.all(
-      role => costume_on(screen, wardrobe.play.name(role)) == wardrobe.plan[role]
-    )
+    expect screens.read_cast(screen, "After") == screens.cast_rows(wardrobe.play, wardrobe.plan)
   }
 }
 
@@ -179,13 +166,12 @@ test "the computer takes its turn by itself, and the player can't take it over" 
 
 test "the computer beats a player who dresses nobody" {
   var app = started(1, each(rival.Skill.all))
-  expect type_keys(edit app, "123\r  ".repeat(24))
-    .contains("The Owls have dressed their whole cast.")
+  expect type_keys(edit app, lose_game).contains("The Owls have dressed their whole cast.")
 }
 
 test "a win opens the winner's plan, which scrolls to its last line" {
   var app = started(1, :apprentice)
-  expect type_keys(edit app, "123\r  ".repeat(24)).contains("The Owls dress 6 roles")
+  expect type_keys(edit app, lose_game).contains("The Owls dress 6 roles")
   expect app.printouts.size == 1
 
   last_line = "{app.printout_lines().last() else ""}"
@@ -214,7 +200,7 @@ test "quitting in the middle of a game asks first" {
 
 test "the other company goes first in the next game, and the last plan is kept" {
   var app = started(1, :apprentice)
-  _ = type_keys(edit app, "123\r  ".repeat(24))
+  _ = type_keys(edit app, lose_game)
   expect type_keys(edit app, "n3").contains("The Owls go first.")
   expect app.game.rack.trunk_size() == 30 and app.printouts.size == 1
 }
@@ -275,7 +261,7 @@ test "an empty hook can't be taken, and a bare rack is a draw" {
   var app = started(1)
   while app.game.rack.offer(app.game.turn, 0) is not none { _ = type_keys(edit app, "1\r") }
   expect type_keys(edit app, "1").contains("Hook 1 is empty.")
-  expect type_keys(edit app, "123\r".repeat(48)).contains("It's a draw.")
+  expect type_keys(edit app, draw_game).contains("It's a draw.")
   expect app.printouts.is_empty()
 }
 
@@ -321,7 +307,7 @@ test "n does nothing until the game is over, and then the companies keep alterna
     game = app.game
     _ = type_keys(edit app, "n")
     expect app.game == game and game.turn == first
-    _ = type_keys(edit app, "{"123\r".repeat(48)}n3")
+    _ = type_keys(edit app, "{draw_game}n3")
   }
 }
 
@@ -438,7 +424,7 @@ test "a key that comes while Esc is being held acts after it" {
 }
 
 test "before a game has started or once it's over, q quits at once from a window that's too small" {
-  (win, draw) = ("1{"123\r  ".repeat(24)}", "3{"123\r".repeat(48)}")
+  (win, draw) = ("1{lose_game}", "3{draw_game}")
   var app = App.new(1), session = ui.Session.new((80, 24))
   _ = send(edit session, edit app, each("", "?", win, "{win}n", "{win}n?", draw, "{draw}?"))
   _ = resize(edit session, edit app, (79, 24))
@@ -469,7 +455,7 @@ test "the picker warns that a straight-on would take a garment from a finished c
   var plan = empty_plan
   plan[samples.usurper] = costume_of(samples.blue_set)
   game = samples.game_owning(blues, cards("gold Deco coat"), plan, samples.directed_crown)
-  var app = App { ..started(1), game }
+  var app = app_at(game)
   _ = type_keys(edit app, "1")
   (app.role, app.kind) = (ghost, :hat)
   expect type_keys(edit app, " ").contains("taken from Usurper")
@@ -503,7 +489,7 @@ test "two notes with the longest words are announced in full, beside the trunk's
 
 test "a draft that strikes both notes announces both" {
   hoard = "{red_hats}, gold Tudor hat, green Tudor hat, blue Tudor hat"
-  var app = App { ..started(1), game: samples.owls_hoarding(hoard, "red Tudor hat") }
+  var app = app_at(samples.owls_hoarding(hoard, "red Tudor hat"))
   screen = type_keys(edit app, "1")
   expect screen.contains("The Owls take the red Tudor hat. The director relents!")
   expect screen.contains("Struck: The Queen wears red, The Fool wears Tudor")
@@ -512,7 +498,7 @@ test "a draft that strikes both notes announces both" {
 test "the line of keys has b only while a person is dressing, and fits in 80 columns" {
   var app = started(7, :apprentice)
   expect not type_keys(edit app, "").contains("b put back")
-  expect type_keys(edit app, "1").lines()[23].trim()
+  expect line_of_keys(type_keys(edit app, "1"))
     == "←↑↓→ move  Space put on  x off  u undo  b put back  h hint  Enter end  ? rules"
   expect not type_keys(edit app, "\r ").contains("b put back") and app.game.phase is :dressing
 }

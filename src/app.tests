@@ -1,4 +1,4 @@
-import ./samples { card, cards, costume_of }
+import ./samples { card, cards, costume_of, three_red_hats }
 import ./screens { after_keys, app_at, draw_game, line_of_keys, lose_game, turns }
 
 // Returns the app just after this company has won a game between two people.
@@ -331,7 +331,7 @@ test "while a box is open, b is like any key that has no use" {
 
 test "b says why a draft that struck a note stands, and changes nothing" {
   game = samples.owls_hoarding(
-    "red Greek hat, red Rococo hat, red Deco hat, gold Tudor coat",
+    "{three_red_hats}, gold Tudor coat",
     "red Tudor hat, gold Deco hat, green Deco hat",
   )
   var app = app_at(game)

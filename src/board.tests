@@ -3,7 +3,7 @@ import ./games { company_names }
 import ./screens {
   app_at, cast_rows, down, read_cast, read_rack, screen_of, started, turns, type_keys, windows,
 }
-import ./samples
+import ./samples { three_red_hats }
 
 test "the scene chart has each role's dots beside its name" {
   app = screens.app_owning("red Tudor hat", "red Greek shoes")
@@ -205,7 +205,7 @@ test "on every turn, each cast has its own notes, if any, with a cross on just t
 }
 
 test "a struck note can be told from one in force without color" {
-  game = samples.owls_hoarding("red Greek hat, red Rococo hat, red Deco hat", "red Tudor hat")
+  game = samples.owls_hoarding(three_red_hats, "red Tudor hat")
   var app = app_at(game)
   expect screens.read_notes(type_keys(edit app, "1\rh"), each("Larks", "After"))
     == ["✗red", "", "", "", "", "Tudor", "1 2»3 4 5"]

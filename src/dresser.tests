@@ -1,10 +1,12 @@
 import random
 import ./plays { Play }
-import ./samples { card, cards, costume_of, fool, herald, page, queen, usurper, wardrobe_of }
+import ./samples {
+  card, cards, costume_of, fool, herald, page, queen, red_set, usurper, wardrobe_of,
+}
 import ./slow_search
 
 test "one set of three dresses every role that can share it" {
-  expect most_dressed(wardrobe_of(cards("red Tudor hat, red Deco coat, red Greek shoes"))) == 2
+  expect most_dressed(wardrobe_of(cards(red_set))) == 2
   expect most_dressed(wardrobe_of(cards("red Tudor hat, blue Deco coat"))) == 0
 }
 

@@ -1,5 +1,5 @@
 import ./garments { Costume, Kind, Look }
-import ./samples { costume_of, crown, fool, queen }
+import ./samples { costume_of, crown, fool, queen, three_red_hats }
 import ./wardrobes { empty_plan }
 
 fn dealt(seed: Int) -> Game {
@@ -85,17 +85,16 @@ fn Game.struck(self, seat: Seat) -> List<Role> {
   plays.roles.filter(role => @wardrobes[seat].play.notes.by_role[role]?.is_struck == true)
 }
 
-const red_hats = "red Greek hat, red Rococo hat, red Deco hat"
 const tudor_hats = "gold Tudor hat, green Tudor hat, blue Tudor hat"
 
 // What the Owls own, what they then take, and whose notes that strikes.
 const hoards: List<(Text, Text, List<Role>)> = [
-  (red_hats, "red Tudor hat", [queen]),
+  (three_red_hats, "red Tudor hat", [queen]),
   (tudor_hats, "red Tudor hat", [fool]),
-  ("{red_hats}, {tudor_hats}", "red Tudor hat", [queen, fool]),
+  ("{three_red_hats}, {tudor_hats}", "red Tudor hat", [queen, fool]),
   ("red Greek shoes, red Tudor shoes, red Deco shoes", "red Rococo shoes", [queen]),
   ("gold Tudor coat, green Tudor coat, blue Tudor coat", "red Tudor coat", []),
-  (red_hats, "red Tudor coat", []),
+  (three_red_hats, "red Tudor coat", []),
 ]
 
 test "the rival's fourth of a kind strikes a note at once, if its role calls for that kind" {
@@ -108,7 +107,7 @@ test "the rival's fourth of a kind strikes a note at once, if its role calls for
 
 test "a company's own fourth of a kind doesn't strike its note" {
   var game = samples.game_owning(
-    samples.cards(red_hats),
+    samples.cards(three_red_hats),
     samples.cards("red Tudor hat"),
     play: samples.directed_crown,
   )
@@ -120,7 +119,7 @@ test "a company's own fourth of a kind doesn't strike its note" {
 }
 
 test "a note that's struck binds nobody for the rest of the game" {
-  var game = samples.owls_hoarding(red_hats, "red Tudor hat"), plan = empty_plan
+  var game = samples.owls_hoarding(three_red_hats, "red Tudor hat"), plan = empty_plan
   plan[queen] = costume_of(samples.blue_set)
   while not game.is_over() {
     game.draft_any()
@@ -133,8 +132,8 @@ test "on every turn of a game, a draft that strikes no note can be put back with
   seed: Int,
   has_notes: Bool,
 ) {
-  var game = dealt(seed), rng = random.new(seed)
-  if has_notes { game.deal_notes(edit rng) }
+  var rng = random.new(seed)
+  var game = samples.deal(edit rng, has_notes)
   while not game.is_over() {
     for hook in 0..3 {
       var tried = copy game

@@ -1,5 +1,5 @@
 import random
-import ./samples { card, cards, game_owning }
+import ./samples { card, cards, game_owning, three_red_hats }
 import ./slow_search
 
 test "a hint names the garment that completes a costume" {
@@ -36,8 +36,7 @@ test "the check rejects the wrong hook, an idle garment, a missing one and a pla
 
 test "following every hint is legal, and leaves nobody who could still be dressed" (seed: Int) {
   var rng = random.new(seed)
-  var game = Game.deal(edit rng, 0)
-  if each(false, true) { game.deal_notes(edit rng) }
+  var game = samples.deal(edit rng, has_notes: each(false, true))
   while not game.is_over() {
     hint = find(game)
     if game.draft(hint?.pick?.hook else rng.below(hook_count)) is none { continue }
@@ -62,8 +61,7 @@ test "a hint doesn't change a finished costume when another hook dresses as many
 test "a hint changes a finished costume only if every move that's as good would" (seed: Int) {
   set_time_limit(120s)
   var rng = random.new(seed)
-  var game = Game.deal(edit rng, 0)
-  if each(false, true) { game.deal_notes(edit rng) }
+  var game = samples.deal(edit rng, has_notes: each(false, true))
   while not game.is_over() {
     wardrobe = game.wardrobes[game.turn]
     hint = find(game) else Hint { pick: none, plan: wardrobe.plan }
@@ -101,8 +99,8 @@ test "the blue set dresses two roles without notes, and with them one who has no
 
 test "once the Queen's note is struck, the blue set dresses her and one more" {
   // The Larks' fourth garment matches nothing.
-  hoard = "red Greek hat, red Rococo hat, red Deco hat"
-  var game = samples.owls_hoarding(hoard, "red Tudor hat", "{samples.blue_set}, gold Rococo hat")
+  var game =
+    samples.owls_hoarding(three_red_hats, "red Tudor hat", "{samples.blue_set}, gold Rococo hat")
   expect dresser.most_dressed(game.wardrobes[0]) == 1
   _ = game.draft(0)
   dressed = finished_roles(dresser.fullest_plan(game.wardrobes[0]))

@@ -1,16 +1,14 @@
 import random
-import ./samples { cards, costume_of, wardrobe_of }
-import ./games
+import ./samples { cards, costume_of, red_set, three_red_hats, wardrobe_of }
 import ./dresser
 
 test "the plan has each costume, who wears what in each scene, and the quick changes" {
-  reds = "red Tudor hat, red Deco coat, red Greek shoes"
   greeks = "gold Greek hat, blue Greek coat, gold Greek shoes"
   var wardrobe = wardrobe_of(
-    cards("{reds}, {greeks}, blue Deco hat, green Deco coat, blue Deco shoes, gold Rococo hat")
+    cards("{red_set}, {greeks}, blue Deco hat, green Deco coat, blue Deco shoes, gold Rococo hat")
   )
   wardrobe.rearrange([
-    costume_of(reds),
+    costume_of(red_set),
     costume_of(greeks),
     costume_of(greeks),
     costume_of("blue Deco hat, green Deco coat"),
@@ -63,8 +61,7 @@ fn row_after(plan: Str, label: Str, width: Int) -> List<Text> {
 fn winning_wardrobe(seed: Int, has_notes: Bool = false) -> Wardrobe {
   var rng = random.new(seed), stock = garments.deck()
   rng.shuffle(edit stock)
-  var game = games.Game.deal(edit rng, 0)
-  if has_notes { game.deal_notes(edit rng) }
+  game = samples.deal(edit rng, has_notes)
   var wardrobe = Wardrobe.new(game.wardrobes[0].play)
   for garment in stock {
     wardrobe.add(garment)
@@ -151,7 +148,7 @@ test "a plan in which nothing changes hands says so" {
 
 test "the plan lists the notes under its heading, and says which was struck" {
   var wardrobe = wardrobe_of(garments.deck()[4..], samples.directed_crown)
-  wardrobe.strike_notes(cards("red Greek hat, red Tudor hat, red Rococo hat, red Deco hat"))
+  wardrobe.strike_notes(cards("{three_red_hats}, red Tudor hat"))
   wardrobe.rearrange(dresser.fullest_plan(wardrobe))
   expect wardrobes.finished_roles(wardrobe.plan).size == 6
 

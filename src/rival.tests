@@ -1,13 +1,12 @@
 import random
 import ./racks { Seat }
-import ./samples { card, cards, crown, game_owning }
+import ./samples { card, cards, crown, game_owning, three_red_hats }
 import ./screens
 
 // Returns the game at its end. The first skill is seat 0's.
 fn play_out(seed: Int, skills: [Skill; 2], first: Seat, has_notes: Bool) -> Game {
   var rng = random.new(seed)
-  var game = Game.deal(edit rng, first)
-  if has_notes { game.deal_notes(edit rng) }
+  var game = samples.deal(edit rng, has_notes, first)
   while not game.is_over() {
     expect game.draft(choose(game, skills[game.turn])) is not none
     game.lay_down(dresser.fullest_plan(game.wardrobes[game.turn]))
@@ -101,7 +100,7 @@ test "the computer takes from a hook that has a garment, down to the last one" {
 test "a master counts the role that the player would gain from a note that its draft strikes" {
   // The Larks' blue set dresses one role under their notes, and two once the Queen's is struck.
   game = samples.owls_hoarding(
-    "red Greek hat, red Rococo hat, red Deco hat",
+    three_red_hats,
     "green Rococo hat, gold Greek hat, red Tudor hat",
     "{samples.blue_set}, gold Rococo hat",
   )
@@ -112,7 +111,7 @@ test "a master counts the role that the player would gain from a note that its d
 
 test "a master doesn't count a role that the player's notes rule out" {
   game = samples.owls_hoarding(
-    "red Greek hat, red Rococo hat, red Deco hat",
+    three_red_hats,
     "green Rococo hat, gold Greek hat, green Greek hat",
     "{samples.blue_set}, gold Rococo hat",
   )

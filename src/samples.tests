@@ -1,13 +1,19 @@
-// Short ways for tests to write garments, costumes and wardrobes.
+// Short ways for tests to write garments, costumes, wardrobes and games.
+import random
 import ./games { Game }
 import ./garments { Costume, Garment }
 import ./plays { Note, Notes, Play, SceneBreak }
+import ./racks { Seat }
 import ./wardrobes { Plan, Wardrobe, empty_plan }
 
 // The Queen meets the Usurper, the Ghost and the Fool. The Usurper meets everyone but the Ghost.
 pub const crown = Play { script: plays.scripts[0], chart: plays.charts[0] }
 
+pub const red_set = "red Tudor hat, red Deco coat, red Greek shoes"
 pub const blue_set = "blue Greek hat, blue Deco coat, blue Tudor shoes"
+
+// The fourth is the red Tudor hat.
+pub const three_red_hats = "red Greek hat, red Rococo hat, red Deco hat"
 
 // This counts the scenes from 1, as a player does.
 pub fn straight_on_after(scene: Int) -> Play {
@@ -54,6 +60,12 @@ pub fn wardrobe_of(owned: [Garment], play: Play = crown) -> Wardrobe {
   var wardrobe = Wardrobe.new(play)
   for garment in owned { wardrobe.add(garment) }
   wardrobe
+}
+
+pub fn deal(edit rng: random.Rng, has_notes: Bool, first: Seat = 0) -> Game {
+  var game = Game.deal(edit rng, first)
+  if has_notes { game.deal_notes(edit rng) }
+  game
 }
 
 // Plays until seat 0 has drafted just these garments, has laid down `plan` and is to draft again,

@@ -1,5 +1,5 @@
 import random
-import ./samples { cards, costume_of, crown, fool, ghost, herald, queen }
+import ./samples { cards, costume_of, crown, fool, ghost, herald, queen, red_set, three_red_hats }
 import ./screens {
   app_at, app_owning, down, draw_game, escape, line_of_keys, lose_game, render, resize, right, send,
   started, type_keys, up,
@@ -82,7 +82,7 @@ test "a turn can't end with a finished costume undone, and u puts it back" {
 
 test "a refusal names the role whose costume is at fault" {
   (role, name) = each((ghost, "Ghost"), (herald, "Herald"), (fool, "Fool"))
-  reds = cards("red Tudor hat, red Deco coat, red Greek shoes")
+  reds = cards(red_set)
   odd_hat = samples.card("blue Rococo hat")
   var plan = empty_plan
   for garment in reds {
@@ -294,7 +294,7 @@ test "the player can't touch the computer's costumes, or deal again in the middl
   _ = type_keys(edit app, "1\r ")
   before = copy app
   expect app.game.turn == 1 and app.game.phase is :dressing
-  app.fitting[queen] = costume_of("red Tudor hat, red Deco coat, red Greek shoes")
+  app.fitting[queen] = costume_of(red_set)
   fitting = app.fitting
 
   _ = type_keys(edit app, each("x", "u", "h", "n", "1", down))
@@ -463,11 +463,9 @@ test "the picker warns that a straight-on would take a garment from a finished c
   expect type_keys(edit app, "\r").contains("The Usurper's costume was finished.")
 }
 
-const red_hats = "red Greek hat, red Rococo hat, red Deco hat"
-
 test "a struck note is announced at once, and until the next draft" {
   game = samples.owls_hoarding(
-    "{red_hats}, gold Tudor coat",
+    "{three_red_hats}, gold Tudor coat",
     "red Tudor hat, gold Deco hat, green Deco hat",
   )
 
@@ -488,7 +486,7 @@ test "two notes with the longest words are announced in full, beside the trunk's
 }
 
 test "a draft that strikes both notes announces both" {
-  hoard = "{red_hats}, gold Tudor hat, green Tudor hat, blue Tudor hat"
+  hoard = "{three_red_hats}, gold Tudor hat, green Tudor hat, blue Tudor hat"
   var app = app_at(samples.owls_hoarding(hoard, "red Tudor hat"))
   screen = type_keys(edit app, "1")
   expect screen.contains("The Owls take the red Tudor hat. The director relents!")

@@ -1,8 +1,7 @@
 import ./samples {
-  blue_set, card, cards, costume_of, fool, ghost, herald, page, queen, usurper, wardrobe_of,
+  blue_set, card, cards, costume_of, fool, ghost, herald, page, queen, red_set, usurper,
+  wardrobe_of,
 }
-
-const reds = "red Tudor hat, red Deco coat, red Greek shoes"
 
 fn plan_of(costumes: [(Role, Str)]) -> Plan {
   var plan = empty_plan
@@ -11,35 +10,35 @@ fn plan_of(costumes: [(Role, Str)]) -> Plan {
 }
 
 test "roles that are never on stage together share garments" {
-  var wardrobe = wardrobe_of(cards(reds))
-  wardrobe.rearrange(plan_of([(usurper, reds), (ghost, reds)]))
+  var wardrobe = wardrobe_of(cards(red_set))
+  wardrobe.rearrange(plan_of([(usurper, red_set), (ghost, red_set)]))
   expect is_finished(wardrobe.plan, usurper) and is_finished(wardrobe.plan, ghost)
 }
 
 test "roles in one scene can't share, even in unfinished costumes" {
-  var wardrobe = wardrobe_of(cards(reds))
+  var wardrobe = wardrobe_of(cards(red_set))
   plan = plan_of([(queen, "red Tudor hat"), (fool, "red Tudor hat")])
   expect wardrobe.rearrange(plan) fails :clash(0, 5, _)
   expect wardrobe.plan == empty_plan
 }
 
 test "one garment can match by color for one role, and by period for another" {
-  var wardrobe = wardrobe_of(cards("{reds}, blue Deco shoes"))
-  wardrobe.rearrange(plan_of([(queen, reds), (page, "red Deco coat, blue Deco shoes")]))
+  var wardrobe = wardrobe_of(cards("{red_set}, blue Deco shoes"))
+  wardrobe.rearrange(plan_of([(queen, red_set), (page, "red Deco coat, blue Deco shoes")]))
   expect is_finished(wardrobe.plan, page)
 }
 
 test "a costume is refused if it's mismatched, borrowed or has a piece too many" {
-  wardrobe = wardrobe_of(cards("{reds}, blue Greek coat"))
+  wardrobe = wardrobe_of(cards("{red_set}, blue Greek coat"))
   expect wardrobe.fault(plan_of([(herald, "red Tudor hat, blue Greek coat")]))
     == :mismatched(herald)
   expect wardrobe.fault(plan_of([(queen, "gold Deco hat")])) == :not_owned(card("gold Deco hat"))
-  expect wardrobe.fault(plan_of([(page, reds)])) == :not_called_for(page, card("red Tudor hat"))
+  expect wardrobe.fault(plan_of([(page, red_set)])) == :not_called_for(page, card("red Tudor hat"))
 }
 
 test "a finished costume can give up a garment only if it gets another" {
-  var wardrobe = wardrobe_of(cards("{reds}, red Greek hat"))
-  wardrobe.rearrange(plan_of([(queen, reds)]))
+  var wardrobe = wardrobe_of(cards("{red_set}, red Greek hat"))
+  wardrobe.rearrange(plan_of([(queen, red_set)]))
 
   var plan = plan_of([(queen, "red Deco coat, red Greek shoes"), (fool, "red Tudor hat")])
   expect wardrobe.rearrange(plan) fails :undressed(0)
@@ -49,19 +48,19 @@ test "a finished costume can give up a garment only if it gets another" {
 }
 
 test "an unfinished costume can be taken apart" {
-  var wardrobe = wardrobe_of(cards(reds))
+  var wardrobe = wardrobe_of(cards(red_set))
   wardrobe.rearrange(plan_of([(queen, "red Tudor hat, red Deco coat")]))
   wardrobe.rearrange(empty_plan)
 }
 
 test "putting a garment on takes it only from those who share a scene" {
-  var plan = plan_of([(usurper, reds), (ghost, reds)])
+  var plan = plan_of([(usurper, red_set), (ghost, red_set)])
   put_on(samples.crown, edit plan, page, card("red Deco coat"))
   expect plan[page] == costume_of("red Deco coat") and plan[usurper].coat is none
 
-  plan = plan_of([(queen, reds)])
+  plan = plan_of([(queen, red_set)])
   put_on(samples.crown, edit plan, page, card("red Deco coat"))
-  expect plan == plan_of([(queen, reds), (page, "red Deco coat")])
+  expect plan == plan_of([(queen, red_set), (page, "red Deco coat")])
 }
 
 test "a garment can't change hands across a straight-on, but can across another break" {
@@ -99,8 +98,8 @@ test "every piece has to obey its role's note, whether or not the costume is fin
 }
 
 test "a broken note is named ahead of a mismatch, or a costume that it has left undone" {
-  var wardrobe = wardrobe_of(cards("{reds}, blue Deco hat"), samples.directed_crown)
-  wardrobe.rearrange(plan_of([(queen, reds)]))
+  var wardrobe = wardrobe_of(cards("{red_set}, blue Deco hat"), samples.directed_crown)
+  wardrobe.rearrange(plan_of([(queen, red_set)]))
   plan =
     plan_of([(queen, "red Tudor hat, red Deco coat"), (fool, "blue Deco hat, red Greek shoes")])
   expect wardrobe.fault(plan) == :off_note(fool, :period(:tudor))

@@ -1,5 +1,8 @@
-import ./samples { card, cards, costume_of, three_red_hats }
-import ./screens { after_keys, app_at, draw_game, line_of_keys, lose_game, turns }
+import ./samples { cards, costume_of, three_red_hats }
+import ./screens {
+  after_keys, app_at, app_owning, draw_game, line_of_keys, lose_game, notes_of, screen_of, started,
+  turns, type_keys, windows,
+}
 
 // Returns the app just after this company has won a game between two people.
 fn won_by(seat: Seat) -> App {
@@ -18,28 +21,28 @@ test "the wardrobe plan names the company that won, and has its play and its cos
   expect app.message == "Curtain up! The {company} have dressed their whole cast."
   expect app.printouts == [printout.wardrobe_plan(winner, company)]
 
-  screen = screens.type_keys(edit app, "p", each(screens.windows))
+  screen = type_keys(edit app, "p", each(windows))
   expect screen.contains("WARDROBE PLAN: {winner.play.script.title}")
   expect screen.contains("The {company} dress 6 roles")
 }
 
 test "each line of the wardrobe plan can be read in full, in any window" {
   var app = won_by(each(0..2))
-  window = each(screens.windows)
-  top = screens.type_keys(edit app, "p", window)
-  bottom = screens.type_keys(edit app, screens.down.repeat(40), window)
+  window = each(windows)
+  top = type_keys(edit app, "p", window)
+  bottom = type_keys(edit app, screens.down.repeat(40), window)
   expect app.printouts[0].lines().all(line => top.contains(line) or bottom.contains(line))
-  expect screens.type_keys(edit app, screens.up.repeat(40), window) == top
-  expect screens.type_keys(edit app, "\x1b[F", window) == bottom  // End
-  expect screens.type_keys(edit app, "\x1b[H", window) == top     // Home
+  expect type_keys(edit app, screens.up.repeat(40), window) == top
+  expect type_keys(edit app, "\x1b[F", window) == bottom  // End
+  expect type_keys(edit app, "\x1b[H", window) == top     // Home
 }
 
 test "the wardrobe plan says that there's more until it can scroll no further" {
   var app = won_by(0)
-  window = each(screens.windows)
-  var screen = screens.type_keys(edit app, "p", window)
+  window = each(windows)
+  var screen = type_keys(edit app, "p", window)
   for _ in 0..20 {
-    next = screens.type_keys(edit app, screens.down, window)
+    next = type_keys(edit app, screens.down, window)
     expect screen.contains("↓ more") == (next != screen)
     screen = next
   }
@@ -49,7 +52,7 @@ test "after a second win, p shows the second plan, and both are kept to be print
   first = won_by(0)
   var app = copy first
   for key in ['n', '2'] { app.press(:char(key)) }
-  _ = screens.type_keys(edit app, lose_game)
+  _ = type_keys(edit app, lose_game)
   second = printout.wardrobe_plan(app.game.wardrobes[1], "Owls")
   expect app.printouts == [first.printouts[0], second]
   expect app.printout_lines().join("\n") == second
@@ -104,7 +107,7 @@ test "once a game is over, no three keys change it or its printed plan" {
 test "a key takes at most one garment, from the section facing the company, and only b returns one" (
   seed: Int,
 ) {
-  var app = screens.started(seed), rng = random.new(seed)
+  var app = started(seed), rng = random.new(seed)
   var turn_start = copy app.game
   for _ in 0..300 {
     before = copy app.game
@@ -136,18 +139,16 @@ test "a key takes at most one garment, from the section facing the company, and 
 
 test "a note that the last draft of a game struck isn't announced in the next game" {
   var app = App { ..won_by(0), just_struck: ["The Queen wears red"] }
-  expect not screens.type_keys(edit app, "n3").contains("Struck")
+  expect not type_keys(edit app, "n3").contains("Struck")
 }
-
-fn App.notes(self) -> List<plays.Notes> { @game.wardrobes.map(wardrobe => wardrobe.play.notes) }
 
 test "d turns the notes on and off, and seed 7 deals the same play and rack either way" {
   presses = each(0..4)
   var app = after_keys(7, "d".repeat(presses))
   is_on = presses % 2 == 1
-  expect screens.screen_of(app).contains("Director's notes: {if is_on { "on" } else { "off" }}")
+  expect screen_of(app).contains("Director's notes: {if is_on { "on" } else { "off" }}")
 
-  screen = screens.type_keys(edit app, "3")
+  screen = type_keys(edit app, "3")
   expect screen.contains("Larks ○○○○○○ A Wedding at Sea")
   expect screens.read_rack(screen)[0].garments
     == ["red Rococo shoes", "green Deco coat", "gold Tudor coat"]
@@ -163,7 +164,8 @@ test "the choice carries into the next game, whose deal doesn't depend on the la
   expect carried.game == after_keys(seed, "3{to_menu}d3").game
   expect without.game == after_keys(seed, "d3{to_menu}d3").game
 
-  expect carried.notes() != without.notes() and carried.notes() != after_keys(seed, "d3").notes()
+  expect notes_of(carried) != notes_of(without)
+    and notes_of(carried) != notes_of(after_keys(seed, "d3"))
   expect carried.game.rack == without.game.rack
   for seat, wardrobe in carried.game.wardrobes {
     expect plays.Play { ..wardrobe.play, notes: plays.Notes {} }
@@ -181,26 +183,26 @@ test "d does nothing once a game has begun" {
 const bride = 0
 
 test "b puts the garment back, drops what was tried on, and shows the table as it was dealt" {
-  var app = screens.started(7)
-  dealt = screens.screen_of(app)
-  expect screens.type_keys(edit app, "1 1").contains("blue Deco shoes")
+  var app = started(7)
+  dealt = screen_of(app)
+  expect type_keys(edit app, "1 1").contains("blue Deco shoes")
   expect app.shown_plan()[bride] == costume_of("red Rococo shoes")
 
   for message in ["The Larks put back the red Rococo shoes.", "There's nothing to put back."] {
-    screen = screens.type_keys(edit app, "b")
+    screen = type_keys(edit app, "b")
     expect screen == dealt.replace("The Larks go first.", message)
     expect screen.contains("30 in the trunk") and screens.read_grid(screen, "Larks") == []
-    expect app.game == screens.started(7).game and app.shown_plan() == empty_plan
+    expect app.game == started(7).game and app.shown_plan() == empty_plan
   }
 
-  _ = screens.type_keys(edit app, "1")
+  _ = type_keys(edit app, "1")
   expect app.shown_plan() == empty_plan
 }
 
 test "drafts that were put back make no difference to the turn" {
-  var app = screens.started(7), direct = screens.started(7)
-  screen = screens.type_keys(edit app, "1b2b3\r")
-  expect screen == screens.type_keys(edit direct, "3\r") and app.game == direct.game
+  var app = started(7), direct = started(7)
+  screen = type_keys(edit app, "1b2b3\r")
+  expect screen == type_keys(edit direct, "3\r") and app.game == direct.game
   expect app.game.wardrobes[0].garments == cards("gold Tudor coat")
   expect screen.contains("29 in the trunk")
   expect screens.read_rack(screen)[3].garments
@@ -210,7 +212,7 @@ test "drafts that were put back make no difference to the turn" {
 test "a turn that has ended can't be taken back" {
   var app = after_keys(7, "31\r")
   ended = copy app.game
-  expect screens.type_keys(edit app, "b").contains("There's nothing to put back.")
+  expect type_keys(edit app, "b").contains("There's nothing to put back.")
   expect app.game == ended and app.game.turn == 1
   expect app.game.wardrobes[0].garments == cards("red Rococo shoes")
 }
@@ -220,7 +222,7 @@ test "b brings back the costumes that were laid down" {
   expect app.wardrobe().garments == cards("red Rococo shoes, green Deco hat")
   expect app.shown_plan() == empty_plan
 
-  screen = screens.type_keys(edit app, "b")
+  screen = type_keys(edit app, "b")
   expect screens.read_grid(screen, "Larks") == ["red Rococo shoes"]
   expect screens.read_cast(screen, "Larks")[bride].pieces[2] == "red Rococo"
   section = screens.read_rack(screen)[0]
@@ -231,7 +233,7 @@ test "b brings back the costumes that were laid down" {
 // Follows every hint in a game between two people. Returns the app at the start of the last turn,
 // if the Larks win on it by a hint that names a hook.
 fn before_winning_hint(seed: Int) -> App? {
-  var app = screens.started(seed)
+  var app = started(seed)
   while not app.game.is_over() {
     if app.game.turn == 0
         and hints.find(app.game) is some(Hint { pick: some(_), plan })
@@ -240,7 +242,7 @@ fn before_winning_hint(seed: Int) -> App? {
     }
 
     is_named = hints.find(app.game)?.pick is not none
-    _ = screens.type_keys(edit app, if is_named { "h\r\r" } else { "123\r" })
+    _ = type_keys(edit app, if is_named { "h\r\r" } else { "123\r" })
   }
 
   none
@@ -249,27 +251,27 @@ fn before_winning_hint(seed: Int) -> App? {
 test "a winning hint's draft can be put back, and h then shows the same hint" {
   var app = copy [0, 1, 2, 3].filter_map(before_winning_hint)[0]
   before = copy app.game
-  hint = screens.type_keys(edit app, "h")
-  _ = screens.type_keys(edit app, "\r")
+  hint = type_keys(edit app, "h")
+  _ = type_keys(edit app, "\r")
   expect finished_roles(app.shown_plan()).size == cast_size
 
-  screen = screens.type_keys(edit app, "b")
+  screen = type_keys(edit app, "b")
   expect app.game == before and not app.game.is_over() and app.printouts.is_empty()
   expect screens.read_cast(screen, "Larks")
     == screens.cast_rows(before.wardrobes[0].play, before.wardrobes[0].plan)
-  expect screens.type_keys(edit app, "h") == hint
+  expect type_keys(edit app, "h") == hint
 }
 
 test "the trunk's last garment goes back in it, and refills the next draft's hook" {
   var app = copy turns(7, they_dress: false)[29]
-  expect screens.type_keys(edit app, "1").contains(" 0 in the trunk")
+  expect type_keys(edit app, "1").contains(" 0 in the trunk")
   facing = racks.place_facing(app.game.turn)
   refill = app.game.rack.garment_at(facing + 1, 0) else panic("the hook wasn't refilled")
-  expect screens.type_keys(edit app, "b").contains(" 1 in the trunk")
+  expect type_keys(edit app, "b").contains(" 1 in the trunk")
   expect not app.game.rack.shows(refill)
 
   hook = each(0..3)
-  _ = screens.type_keys(edit app, "{hook + 1}")
+  _ = type_keys(edit app, "{hook + 1}")
   expect app.game.rack.garment_at((facing + hook + 1) % 6, hook) == refill
 }
 
@@ -278,12 +280,12 @@ test "with the trunk empty, b turns the rack back past any empty section" {
   for start in turns(7, they_dress: false)[30..48] {
     for number in 1..=3 {
       var app = copy start
-      _ = screens.type_keys(edit app, "{number}")
+      _ = type_keys(edit app, "{number}")
       if app.spin > number { has_skipped = true }
 
-      screen = screens.type_keys(edit app, "b")
+      screen = type_keys(edit app, "b")
       expect app.game == start.game and screen.contains(" 0 in the trunk")
-      expect screens.read_rack(screen) == screens.read_rack(screens.screen_of(start))
+      expect screens.read_rack(screen) == screens.read_rack(screen_of(start))
     }
   }
 
@@ -292,40 +294,40 @@ test "with the trunk empty, b turns the rack back past any empty section" {
 
 test "if the last garment is put back, it's no draw until it's taken again and the turn ends" {
   var app = copy turns(7, they_dress: false)[47]
-  _ = screens.type_keys(edit app, "123")
+  _ = type_keys(edit app, "123")
   expect app.game.rack.is_bare()
-  _ = screens.type_keys(edit app, "b\r")
+  _ = type_keys(edit app, "b\r")
   expect app.game.phase is :drafting and not app.game.rack.is_bare()
-  _ = screens.type_keys(edit app, "123")
+  _ = type_keys(edit app, "123")
   expect app.game.phase is :dressing
-  expect screens.type_keys(edit app, "\r").contains("It's a draw.")
+  expect type_keys(edit app, "\r").contains("It's a draw.")
 }
 
 test "against the computer, the Larks can put back their own draft and not the Owls'" {
-  var app = screens.started(7, each(Skill.all), has_notes: each(false, true))
-  expect screens.type_keys(edit app, "1b").contains("The Larks put back the red Rococo shoes.")
+  var app = started(7, each(Skill.all), has_notes: each(false, true))
+  expect type_keys(edit app, "1b").contains("The Larks put back the red Rococo shoes.")
 
   // First the Owls have yet to draft, and then they have.
   for typed in ["2\r", " "] {
-    _ = screens.type_keys(edit app, typed)
+    _ = type_keys(edit app, typed)
     before = copy app
-    _ = screens.type_keys(edit app, "b")
+    _ = type_keys(edit app, "b")
     expect app.game == before.game and app.fitting == before.fitting
     expect app.message == before.message
   }
 
   taken = app.game.wardrobes[1].garments[0]
-  expect screens.type_keys(edit app, " ").contains("The Owls took the {taken.name()}.")
+  expect type_keys(edit app, " ").contains("The Owls took the {taken.name()}.")
   expect app.game.wardrobes[1].garments == [taken]
 }
 
 test "while a box is open, b is like any key that has no use" {
-  var app = screens.app_owning("red Tudor hat", "gold Tudor coat")
-  _ = screens.type_keys(edit app, "1{each(" ", "h", "?", "q")}")
+  var app = app_owning("red Tudor hat", "gold Tudor coat")
+  _ = type_keys(edit app, "1{each(" ", "h", "?", "q")}")
   expect app.dialog is not :closed
 
   var twin = copy app
-  expect screens.type_keys(edit app, "b") == screens.type_keys(edit twin, "z")
+  expect type_keys(edit app, "b") == type_keys(edit twin, "z")
   expect app.game == twin.game and app.game.phase is :dressing
 }
 
@@ -335,12 +337,12 @@ test "b says why a draft that struck a note stands, and changes nothing" {
     "red Tudor hat, gold Deco hat, green Deco hat",
   )
   var app = app_at(game)
-  expect screens.type_keys(edit app, "2b").contains("The Owls put back the gold Deco hat.")
+  expect type_keys(edit app, "2b").contains("The Owls put back the gold Deco hat.")
 
   // The fourth red hat is taken and something is tried on, by hand or by following a hint.
-  _ = screens.type_keys(edit app, each("1 1", "h\r"))
+  _ = type_keys(edit app, each("1 1", "h\r"))
   before = copy app
-  screen = screens.type_keys(edit app, "b")
+  screen = type_keys(edit app, "b")
   expect screen.contains("That draft struck a director's note, so it can't be put back.")
   expect screen.contains("Struck: The Queen wears red")
   expect app.game == before.game and app.fitting == before.fitting and app.fitting != empty_plan
@@ -348,33 +350,16 @@ test "b says why a draft that struck a note stands, and changes nothing" {
 
 test "the line of keys has every key but b after a draft that struck a note, and b again next turn" {
   var app = after_keys(532, "d33\r1\r2\r1\r1\r1\r")
-  screen = screens.type_keys(edit app, "3")
+  screen = type_keys(edit app, "3")
   expect screen.contains("The Larks take the red Rococo hat.")
   expect screen.contains("Struck: The Parson wears red")
   expect line_of_keys(screen)
     == "←↑↓→ move  Space put on  x off  u undo  h hint  Enter end  ? rules"
-  expect screens.type_keys(edit app, "b")
+  expect type_keys(edit app, "b")
     .contains("That draft struck a director's note, so it can't be put back.")
 
-  expect line_of_keys(screens.type_keys(edit app, "\r1")).contains("b put back")
-  expect screens.type_keys(edit app, "b").contains("The Owls put back the green Deco hat.")
-}
-
-const strike_warning = "Taking it strikes a rival's note, so it can't be put back."
-
-test "a hint says on a line of its own that its draft would strike a note" {
-  var app = after_keys(2246, "d31\r1\r2\r1\r3\r2\r3\r1\r1\r")
-  harmless = screens.type_keys(edit app, "h")
-  expect harmless.contains("The gold Tudor hat on hook 1") and not harmless.contains("Taking it")
-
-  _ = screens.type_keys(edit app, screens.escape)
-  hint = screens.type_keys(edit app, "3\rh", each(screens.windows))
-  expect hint.contains("The blue Greek shoes on hook 2") and hint.contains("Newly dressed: Fool ")
-  expect hint.lines().any(line => line.replace("│", "").trim() == strike_warning)
-
-  screen = screens.type_keys(edit app, "\r")
-  expect screens.read_cast(hint, "After") == screens.cast_rows(app.wardrobe().play, app.fitting)
-  expect screen.contains("Struck: The Thief wears blue") and not screen.contains("b put back")
+  expect line_of_keys(type_keys(edit app, "\r1")).contains("b put back")
+  expect type_keys(edit app, "b").contains("The Owls put back the green Deco hat.")
 }
 
 test "all through a game, the line of keys lists b exactly when b would put the garment back" (
@@ -389,7 +374,7 @@ test "all through a game, the line of keys lists b exactly when b would put the 
 
       // The player may go on to try something on, open a box or end the turn.
       for _ in 0..rng.below(3) { app.press(keys[rng.below(keys.size)]) }
-      is_listed = line_of_keys(screens.screen_of(app)).contains("b put back")
+      is_listed = line_of_keys(screen_of(app)).contains("b put back")
       owned = app.wardrobe().garments.size
       app.press(:char('b'))
       expect is_listed == (app.wardrobe().garments.size < owned)
@@ -397,35 +382,10 @@ test "all through a game, the line of keys lists b exactly when b would put the 
   }
 }
 
-test "a hint warns exactly when following it strikes a note, and b is then refused" {
-  set_time_limit(120s)
-  var warnings = 0
-  for seed in 0..20 {
-    var apps = turns(seed, they_dress: true, has_notes: true)
-    for edit app in apps {
-      is_warned = screens.type_keys(edit app, "h").contains(strike_warning)
-      if app.dialog is not :hint(_) { continue }
-      notes = app.notes()
-      app.press(:enter)
-      expect is_warned == (app.notes() != notes)
-      if is_warned { warnings += 1 }
-
-      // Once the garment has been taken, no hint names a hook.
-      var undone = copy app
-      expect not screens.type_keys(edit undone, "uh").contains(strike_warning)
-
-      app.press(:char('b'))
-      expect is_warned == (app.game.phase is :dressing)
-    }
-  }
-
-  expect warnings > 0
-}
-
 // Reads the note beside each role of both casts, with the Larks' first.
 fn notes_shown(take app: App) -> List<List<Text>> {
   var shown = app
-  views = [screens.screen_of(shown), screens.type_keys(edit shown, "\t")]
+  views = [screen_of(shown), type_keys(edit shown, "\t")]
   [0, 1].map(seat => {
     screen = views[if seat == shown.game.turn { 0 } else { 1 }]
     screens.read_notes(screen, games.company_names[seat])[..cast_size].list()

@@ -60,6 +60,10 @@ pub fn turns(seed: Int, they_dress: Bool, has_notes: Bool = false) -> List<App> 
   seen
 }
 
+pub fn notes_of(app: App) -> List<plays.Notes> {
+  app.game.wardrobes.map(wardrobe => wardrobe.play.notes)
+}
+
 pub fn render(edit session: ui.Session, edit app: App) -> Text {
   session.render((edit provider) => with ui.View = edit provider { view.show(edit app) }).text()
 }
@@ -200,6 +204,19 @@ pub fn read_marks(screen: Str, heading: Str) -> List<Text> {
     line => Kind.all
       .map(kind => {
         cell(line, column_of(lines[top], kind.name) - 1, 1).pad_end(1, '.')
+      })
+      .join("")
+  )
+}
+
+// The marks that belong between two pictures of a cast.
+pub fn marks_between(now: [CastRow], after: [CastRow]) -> List<Text> {
+  plays.roles.map(
+    role => [0, 1, 2]
+      .map(at => {
+        (was, will_be) = (now[role].pieces[at], after[role].pieces[at])
+        if was == will_be { return "." }
+        if was.starts_with("_") { "+" } else if will_be.starts_with("_") { "-" } else { "*" }
       })
       .join("")
   )

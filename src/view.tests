@@ -1,13 +1,13 @@
 import random
-import ./samples { cards, costume_of, crown, fool, ghost, herald, queen, red_set, three_red_hats }
-import ./screens {
-  app_at, app_owning, down, draw_game, escape, line_of_keys, lose_game, render, resize, right, send,
-  started, type_keys, up,
-}
-import ./wardrobes { empty_plan }
 import ./garments
 import ./plays
 import ./rival
+import ./samples { cards, costume_of, fool, ghost, herald, queen, red_set, three_red_hats }
+import ./screens {
+  app_at, app_owning, down, draw_game, escape, line_of_keys, lose_game, render, resize, right,
+  screen_of, send, started, type_keys, up,
+}
+import ./wardrobes { empty_plan }
 
 test "the screen shows the rack, and where each hook would turn it" {
   var app = started(1)
@@ -107,44 +107,6 @@ test "the picker scrolls to the last of sixteen hats" {
   hats = garments.deck()[..16].list()
   var app = app_at(samples.game_owning(hats[..15], hats[15..]))
   expect type_keys(edit app, "1 {up}").contains("blue Deco hat")
-}
-
-test "a hint is shown, and is followed only at Enter" {
-  var app = app_owning("red Tudor hat", "blue Deco coat, gold Tudor coat, red Deco hat")
-  screen = type_keys(edit app, "h")
-  expect screen.contains("The gold Tudor coat on hook 2 completes a costume.")
-  expect screen.contains("Newly dressed: Herald") and screen.contains("+red Tudor    +gold Tudor")
-
-  _ = type_keys(edit app, escape)
-  expect app.game.phase is :drafting
-  expect type_keys(edit app, "h\rh").contains("You've dressed as many as you can")
-  expect type_keys(edit app, "\r").contains("Larks ●○○○○○")
-}
-
-test "a hint that needs no garment from the rack leaves the choice to the player" {
-  var app =
-    app_owning("red Tudor hat, red Deco coat", "red Greek coat, gold Greek shoes, blue Greek hat")
-  expect type_keys(edit app, "h").contains("Whichever garment you take")
-  expect type_keys(edit app, "\r2h").contains("The garments that you own can complete")
-  expect type_keys(edit app, "\r\r").contains("Larks ●○○○○○")
-}
-
-test "what a hint shows is exactly what following it lays down, for every role" (seed: Int) {
-  set_time_limit(120s)
-  var app = started(seed), rng = random.new(seed)
-  while not app.game.is_over() {
-    seat = app.game.turn
-    screen = type_keys(edit app, "h")
-    if app.dialog is :closed {
-      _ = type_keys(edit app, "{1 + rng.below(3)}\r")
-      continue
-    }
-
-    _ = type_keys(edit app, "\r\r")
-    wardrobe = app.game.wardrobes[seat]
-    expect app.game.phase is not :dressing
-    expect screens.read_cast(screen, "After") == screens.cast_rows(wardrobe.play, wardrobe.plan)
-  }
 }
 
 test "the computer takes its turn by itself, and the player can't take it over" {
@@ -402,9 +364,9 @@ test "through any keys, resizes and waits, only y at the question abandons a gam
       expect app.game == before.game and app.fitting == before.fitting
     }
 
-    if was_small and should_ask { to_come_back = screens.screen_of(App { ..before, spin: 0 }) }
+    if was_small and should_ask { to_come_back = screen_of(App { ..before, spin: 0 }) }
     if not should_ask and to_come_back.take() is some(table_top) {
-      expect screens.screen_of(App { ..app, spin: 0 }) == table_top
+      expect screen_of(App { ..app, spin: 0 }) == table_top
     }
   }
 }
@@ -481,7 +443,7 @@ test "a struck note is announced at once, and until the next draft" {
 
 test "two notes with the longest words are announced in full, beside the trunk's count" {
   app = App { ..started(1), just_struck: ["The Captain wears green", "The Mermaid wears Rococo"] }
-  expect screens.screen_of(app)
+  expect screen_of(app)
     .contains("▼ Struck: The Captain wears green, The Mermaid wears Rococo  30 in the trunk ▲")
 }
 

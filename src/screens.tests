@@ -8,6 +8,7 @@ import ./dresser
 import ./games { Game }
 import ./garments { Kind }
 import ./plays { Play, Role }
+import ./racks { Seat }
 import ./rival
 import ./samples { cards }
 import ./view
@@ -43,6 +44,13 @@ pub fn app_owning(owned: Str, offered: Str, play: Play = samples.crown) -> App {
   app_at(samples.game_owning(cards(owned), cards(offered), play: play))
 }
 
+// The Larks have taken the shoes, and the Queen is in red from head to foot.
+pub fn with_queen_fitted() -> App {
+  var app = app_owning("red Tudor hat, blue Greek hat, red Deco coat", "red Greek shoes")
+  _ = type_keys(edit app, "1 1 1 1")
+  app
+}
+
 // Returns the app before each draft of a game between two people, and at its end. They take any
 // garment. If they never dress anyone, the game goes on until the rack is bare.
 pub fn turns(seed: Int, they_dress: Bool, has_notes: Bool = false) -> List<App> {
@@ -58,6 +66,16 @@ pub fn turns(seed: Int, they_dress: Bool, has_notes: Bool = false) -> List<App> 
   }
 
   seen
+}
+
+// Returns the app just after this company has won a game between two people.
+pub fn won_by(seat: Seat) -> App {
+  for seed in 0..20 {
+    end = turns(seed, they_dress: true).last() else continue
+    if end.game.phase is :won and end.game.turn == seat { return end }
+  }
+
+  panic("seat {seat} won none of those games")
 }
 
 pub fn notes_of(app: App) -> List<plays.Notes> {

@@ -1,11 +1,10 @@
 import random
-import ./garments
 import ./plays
 import ./rival
 import ./samples { cards, costume_of, fool, ghost, herald, queen, red_set, three_red_hats }
 import ./screens {
   app_at, app_owning, down, draw_game, escape, line_of_keys, lose_game, render, resize, right,
-  screen_of, send, started, type_keys, up,
+  screen_of, send, started, type_keys, up, with_queen_fitted,
 }
 import ./wardrobes { empty_plan }
 
@@ -37,13 +36,6 @@ test "a screen of any size can be drawn" (columns: u8, rows: u8) {
   _ = type_keys(edit app, "", (Int(columns), Int(rows)))
 }
 
-// The Larks have taken the shoes, and the Queen is in red from head to foot.
-fn with_queen_fitted() -> App {
-  var app = app_owning("red Tudor hat, blue Greek hat, red Deco coat", "red Greek shoes")
-  _ = type_keys(edit app, "1 1 1 1")
-  app
-}
-
 test "a costume is put on piece by piece, and laid down when the turn ends" {
   var app = with_queen_fitted()
   expect type_keys(edit app, "").contains("red Tudor     red Deco      red Greek     ✓ red")
@@ -51,15 +43,6 @@ test "a costume is put on piece by piece, and laid down when the turn ends" {
 
   expect type_keys(edit app, "\r").contains("Larks ●○○○○○")
   expect type_keys(edit app, "\t").contains("✓ red")
-}
-
-test "the picker says who would share a garment, and who would lose it" {
-  var app = with_queen_fitted()
-  expect type_keys(edit app, "{down}{down}{down} ").contains("shared with Queen")
-  _ = type_keys(edit app, escape)
-  expect type_keys(edit app, "{up} ").contains("taken from Queen")
-  expect type_keys(edit app, " ").contains("That takes the coat from the Queen.")
-  expect app.fitting[queen].coat is none and app.fitting[ghost] == costume_of("red Deco coat")
 }
 
 test "a turn can't end with a mismatched costume" {
@@ -97,18 +80,6 @@ test "a refusal names the role whose costume is at fault" {
   expect type_keys(edit app, "\r").contains("The {name}'s costume was finished.")
 }
 
-test "the picker doesn't open if there's nothing to pick" {
-  var app = app_owning("red Tudor hat", "red Greek shoes")
-  expect type_keys(edit app, "1{down}{down}{down} ").contains("The Herald wears no shoes.")
-  expect type_keys(edit app, "{right}{right} ").contains("The Larks have no coat yet.")
-}
-
-test "the picker scrolls to the last of sixteen hats" {
-  hats = garments.deck()[..16].list()
-  var app = app_at(samples.game_owning(hats[..15], hats[15..]))
-  expect type_keys(edit app, "1 {up}").contains("blue Deco hat")
-}
-
 test "the computer takes its turn by itself, and the player can't take it over" {
   var app = started(1, :master), session = ui.Session.new((80, 24))
   session.send_keys("1\r2h")
@@ -129,17 +100,6 @@ test "the computer takes its turn by itself, and the player can't take it over" 
 test "the computer beats a player who dresses nobody" {
   var app = started(1, each(rival.Skill.all))
   expect type_keys(edit app, lose_game).contains("The Owls have dressed their whole cast.")
-}
-
-test "a win opens the winner's plan, which scrolls to its last line" {
-  var app = started(1, :apprentice)
-  expect type_keys(edit app, lose_game).contains("The Owls dress 6 roles")
-  expect app.printouts.size == 1
-
-  last_line = "{app.printout_lines().last() else ""}"
-  expect type_keys(edit app, down.repeat(40)).contains(last_line)
-  expect type_keys(edit app, escape).contains("Owls ●●●●●●")
-  expect type_keys(edit app, "p").contains("WARDROBE PLAN")
 }
 
 test "the menu chooses the rival, and leads to the rules and back" {
@@ -410,19 +370,6 @@ test "a turn can't end with a note broken, and the refusal names it and changes 
   app.kind = :hat
   _ = type_keys(edit app, "u 1\r")
   expect app.game.turn == 1 and app.game.wardrobes[0].plan[queen] == costume_of("red Greek hat")
-}
-
-test "the picker warns that a straight-on would take a garment from a finished costume" {
-  blues = cards(samples.blue_set)
-  var plan = empty_plan
-  plan[samples.usurper] = costume_of(samples.blue_set)
-  game = samples.game_owning(blues, cards("gold Deco coat"), plan, samples.directed_crown)
-  var app = app_at(game)
-  _ = type_keys(edit app, "1")
-  (app.role, app.kind) = (ghost, :hat)
-  expect type_keys(edit app, " ").contains("taken from Usurper")
-  expect type_keys(edit app, " ").contains("That takes the hat from the Usurper.")
-  expect type_keys(edit app, "\r").contains("The Usurper's costume was finished.")
 }
 
 test "a struck note is announced at once, and until the next draft" {

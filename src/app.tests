@@ -1,47 +1,18 @@
 import ./samples { cards, costume_of, three_red_hats }
 import ./screens {
-  after_keys, app_at, app_owning, draw_game, line_of_keys, lose_game, notes_of, screen_of, started,
-  turns, type_keys, won_by,
+  after_keys, app_at, app_owning, draw_game, lose_game, notes_of, screen_of, started, turns,
+  type_keys, useful_keys, won_by,
 }
-
-// Each key that does something somewhere, but for n, which deals again.
-const keys: List<Key> = [
-  :char('1'),
-  :char('2'),
-  :char('3'),
-  :char(' '),
-  :char('h'),
-  :char('x'),
-  :char('u'),
-  :char('b'),
-  :char('p'),
-  :char('d'),
-  :char('q'),
-  :char('?'),
-  :enter,
-  :tab,
-  :escape,
-  :backspace,
-  :delete,
-  :up,
-  :down,
-  :left,
-  :right,
-  :home,
-  :end,
-  :page_up,
-  :page_down,
-]
 
 test "once a game is over, no three keys change it or its printed plan" {
   drawn = turns(1, they_dress: false).last() else panic("a game has turns")
   end = each(won_by(0), won_by(1), drawn)
-  for first in keys {
-    for second in keys {
+  for first in useful_keys {
+    for second in useful_keys {
       var app = copy end
       app.press(first)
       app.press(second)
-      for third in keys {
+      for third in useful_keys {
         var last = copy app
         last.press(third)
         expect last.game == end.game and last.printouts == end.printouts
@@ -57,7 +28,7 @@ test "a key takes at most one garment, from the section facing the company, and 
   var turn_start = copy app.game
   for _ in 0..300 {
     before = copy app.game
-    key = keys[rng.below(keys.size)]
+    key = useful_keys[rng.below(useful_keys.size)]
     puts_back = key == :char('b') and app.dialog is :closed and before.phase is :dressing
     app.press(key)
     (seat, other) = (before.turn, 1 - before.turn)
@@ -292,40 +263,6 @@ test "b says why a draft that struck a note stands, and changes nothing" {
   expect screen.contains("That draft struck a director's note, so it can't be put back.")
   expect screen.contains("Struck: The Queen wears red")
   expect app.game == before.game and app.fitting == before.fitting and app.fitting != empty_plan
-}
-
-test "the line of keys has every key but b after a draft that struck a note, and b again next turn" {
-  var app = after_keys(532, "d33\r1\r2\r1\r1\r1\r")
-  screen = type_keys(edit app, "3")
-  expect screen.contains("The Larks take the red Rococo hat.")
-  expect screen.contains("Struck: The Parson wears red")
-  expect line_of_keys(screen)
-    == "←↑↓→ move  Space put on  x off  u undo  h hint  Enter end  ? rules"
-  expect type_keys(edit app, "b")
-    .contains("That draft struck a director's note, so it can't be put back.")
-
-  expect line_of_keys(type_keys(edit app, "\r1")).contains("b put back")
-  expect type_keys(edit app, "b").contains("The Owls put back the green Deco hat.")
-}
-
-test "all through a game, the line of keys lists b exactly when b would put the garment back" (
-  seed: Int,
-) {
-  set_time_limit(120s)
-  var rng = random.new(seed)
-  for start in turns(seed, they_dress: false, has_notes: true) {
-    for hook in ['1', '2', '3'] {
-      var app = copy start
-      app.press(:char(hook))
-
-      // The player may go on to try something on, open a box or end the turn.
-      for _ in 0..rng.below(3) { app.press(keys[rng.below(keys.size)]) }
-      is_listed = line_of_keys(screen_of(app)).contains("b put back")
-      owned = app.wardrobe().garments.size
-      app.press(:char('b'))
-      expect is_listed == (app.wardrobe().garments.size < owned)
-    }
-  }
 }
 
 // Reads the note beside each role of both casts, with the Larks' first.

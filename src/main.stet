@@ -32,7 +32,7 @@ fn run_on_screen(edit app: App) -> ui.Ending {
   ending
 }
 
-fn main() -> u8 {
+pub fn main() -> u8 {
   options = cli.read<Options>("wardrobe") catch e { return cli.report(e) }
   var app = App.new(options.seed else Random.below(Int.max_value()))
 

@@ -2,7 +2,7 @@
 // no help from the code that draws it.
 import random
 import extra/term_ui as ui
-import extra/tui
+import extra/tui { Key }
 import ./app { App }
 import ./dresser
 import ./games { Game }
@@ -19,6 +19,39 @@ pub const down = "\x1b[B"
 pub const left = "\x1b[D"
 pub const right = "\x1b[C"
 pub const escape = "\x1b"
+
+// The escape code that leaves the full screen. The game is drawn before it, and plans are printed
+// after it.
+pub const put_screen_back = "\x1b[?1049l"
+
+// Each key that does something somewhere, but for n, which deals again.
+pub const useful_keys: List<Key> = [
+  :char('1'),
+  :char('2'),
+  :char('3'),
+  :char(' '),
+  :char('h'),
+  :char('x'),
+  :char('u'),
+  :char('b'),
+  :char('p'),
+  :char('d'),
+  :char('q'),
+  :char('?'),
+  :enter,
+  :tab,
+  :escape,
+  :backspace,
+  :delete,
+  :up,
+  :down,
+  :left,
+  :right,
+  :home,
+  :end,
+  :page_up,
+  :page_down,
+]
 
 // Typing 123 takes from the first hook that has a garment. These keys do that on every turn and
 // dress nobody, so they lose a game to the computer, whose turns the two Spaces hurry along.

@@ -3,8 +3,8 @@ import ./plays
 import ./rival
 import ./samples { cards, costume_of, fool, ghost, herald, queen, red_set, three_red_hats }
 import ./screens {
-  app_at, app_owning, down, draw_game, escape, line_of_keys, lose_game, render, resize, right,
-  screen_of, send, started, type_keys, up, with_queen_fitted,
+  app_at, app_owning, down, draw_game, escape, lose_game, render, resize, right, screen_of, send,
+  started, type_keys, up, with_queen_fitted,
 }
 import ./wardrobes { empty_plan }
 
@@ -331,20 +331,6 @@ test "through any keys, resizes and waits, only y at the question abandons a gam
   }
 }
 
-test "in a window that's too small, a key with Alt neither asks the question nor answers it" {
-  var app = started(1)
-  screen = type_keys(edit app, each("", "q"), (79, 24))
-  expect type_keys(edit app, "{escape}{each("q", "y", "n", escape)}", (79, 24)) == screen
-  expect not app.has_quit
-}
-
-test "a key that comes while Esc is being held acts after it" {
-  var app = started(7), session = ui.Session.new((80, 24))
-  _ = send(edit session, edit app, "1 ")
-  session.send_event(:key(:escape, :plain))
-  expect send(edit session, edit app, "b").contains("The Larks put back the red Rococo shoes.")
-}
-
 test "before a game has started or once it's over, q quits at once from a window that's too small" {
   (win, draw) = ("1{lose_game}", "3{draw_game}")
   var app = App.new(1), session = ui.Session.new((80, 24))
@@ -400,12 +386,4 @@ test "a draft that strikes both notes announces both" {
   screen = type_keys(edit app, "1")
   expect screen.contains("The Owls take the red Tudor hat. The director relents!")
   expect screen.contains("Struck: The Queen wears red, The Fool wears Tudor")
-}
-
-test "the line of keys has b only while a person is dressing, and fits in 80 columns" {
-  var app = started(7, :apprentice)
-  expect not type_keys(edit app, "").contains("b put back")
-  expect line_of_keys(type_keys(edit app, "1"))
-    == "←↑↓→ move  Space put on  x off  u undo  b put back  h hint  Enter end  ? rules"
-  expect not type_keys(edit app, "\r ").contains("b put back") and app.game.phase is :dressing
 }

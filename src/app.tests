@@ -1,7 +1,7 @@
 import ./samples { cards, costume_of, three_red_hats }
 import ./screens {
-  after_keys, app_at, app_owning, draw_game, lose_game, notes_of, screen_of, started, turns,
-  type_keys, useful_keys, won_by,
+  after_keys, app_at, app_owning, lose_game, screen_of, started, turns, type_keys, useful_keys,
+  won_by,
 }
 
 test "once a game is over, no three keys change it or its printed plan" {
@@ -57,43 +57,6 @@ test "a key takes at most one garment, from the section facing the company, and 
 test "a note that the last draft of a game struck isn't announced in the next game" {
   var app = App { ..won_by(0), just_struck: ["The Queen wears red"] }
   expect not type_keys(edit app, "n3").contains("Struck")
-}
-
-test "d turns the notes on and off, and seed 7 deals the same play and rack either way" {
-  presses = each(0..4)
-  var app = after_keys(7, "d".repeat(presses))
-  is_on = presses % 2 == 1
-  expect screen_of(app).contains("Director's notes: {if is_on { "on" } else { "off" }}")
-
-  screen = type_keys(edit app, "3")
-  expect screen.contains("Larks ○○○○○○ A Wedding at Sea")
-  expect screens.read_rack(screen)[0].garments
-    == ["red Rococo shoes", "green Deco coat", "gold Tudor coat"]
-  expect app.game.wardrobes.all(wardrobe => wardrobe.play.has_notes() == is_on)
-  expect app.game == after_keys(7, if is_on { "d3" } else { "3" }).game
-}
-
-test "the choice carries into the next game, whose deal doesn't depend on the last one's notes" {
-  seed = each(0..4)
-  to_menu = "{draw_game}n"
-  without = after_keys(seed, "3{to_menu}3")
-  carried = after_keys(seed, "d3{to_menu}3")
-  expect carried.game == after_keys(seed, "3{to_menu}d3").game
-  expect without.game == after_keys(seed, "d3{to_menu}d3").game
-
-  expect notes_of(carried) != notes_of(without)
-    and notes_of(carried) != notes_of(after_keys(seed, "d3"))
-  expect carried.game.rack == without.game.rack
-  for seat, wardrobe in carried.game.wardrobes {
-    expect plays.Play { ..wardrobe.play, notes: plays.Notes {} }
-      == without.game.wardrobes[seat].play
-  }
-}
-
-test "d does nothing once a game has begun" {
-  start = each("3", "d3")
-  expect after_keys(1, "{start}d").game == after_keys(1, start).game
-  expect after_keys(1, "{start}d").has_notes == after_keys(1, start).has_notes
 }
 
 // With seed 7, the Larks play A Wedding at Sea.

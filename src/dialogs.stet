@@ -142,7 +142,7 @@ pub fn menu(has_notes: Bool, area: (Int, Int)) -> Frame {
 }
 
 // These fill the box in the smallest window, which leaves no room for blank lines.
-const rule_lines: List<(Str, Str)> = [
+pub const rule_lines: List<(Str, Str)> = [
   ("Win", "Be the first company to dress all six of its roles."),
   ("Take", "Press 1, 2 or 3 for a garment in the section facing you. The rack"),
   ("", "turns that many notches, and its tags show what your rival will get."),

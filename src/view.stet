@@ -9,8 +9,8 @@ import ./paint
 import ./racks { opposite }
 
 // How long the player gets to look at each half of the computer's turn.
-const computer_pause = 900ms
-const notch_time = 220ms
+pub const computer_pause = 900ms
+pub const notch_time = 220ms
 pub const escape_wait = 10ms
 
 pub fn show(edit app: App) {

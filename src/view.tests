@@ -3,8 +3,8 @@ import ./plays
 import ./rival
 import ./samples { cards, costume_of, fool, ghost, herald, queen, red_set, three_red_hats }
 import ./screens {
-  app_at, app_owning, down, draw_game, escape, lose_game, render, resize, right, screen_of, send,
-  started, type_keys, up, with_queen_fitted,
+  app_at, app_owning, down, draw_game, escape, render, right, screen_of, started, type_keys, up,
+  with_queen_fitted,
 }
 import ./wardrobes { empty_plan }
 
@@ -80,53 +80,6 @@ test "a refusal names the role whose costume is at fault" {
   expect type_keys(edit app, "\r").contains("The {name}'s costume was finished.")
 }
 
-test "the computer takes its turn by itself, and the player can't take it over" {
-  var app = started(1, :master), session = ui.Session.new((80, 24))
-  session.send_keys("1\r2h")
-  _ = render(edit session, edit app)
-  expect app.game.turn == 1 and app.game.phase is :drafting and app.dialog is :closed
-
-  session.advance(computer_pause)
-  expect render(edit session, edit app).contains("The Owls take the")
-  while app.spin > 0 {
-    session.advance(notch_time)
-    _ = render(edit session, edit app)
-  }
-
-  session.advance(computer_pause)
-  expect render(edit session, edit app).contains("Larks to play.")
-}
-
-test "the computer beats a player who dresses nobody" {
-  var app = started(1, each(rival.Skill.all))
-  expect type_keys(edit app, lose_game).contains("The Owls have dressed their whole cast.")
-}
-
-test "the menu chooses the rival, and leads to the rules and back" {
-  var app = App.new(1)
-  (key, computer) =
-    each(("1", some(rival.Skill.apprentice)), ("2", some(rival.Skill.master)), ("3", none))
-  expect type_keys(edit app, "?").contains("How to play")
-  expect type_keys(edit app, "1").contains("ONE WARDROBE, WHOLE CAST")
-  expect type_keys(edit app, key).contains("30 in the trunk") and app.computer == computer
-}
-
-test "quitting in the middle of a game asks first" {
-  var app = started(1)
-  expect type_keys(edit app, "q").contains("Abandon this game?")
-  _ = type_keys(edit app, "1")
-  expect not app.has_quit and app.game.phase is :drafting
-  _ = type_keys(edit app, "qy")
-  expect app.has_quit
-}
-
-test "the other company goes first in the next game, and the last plan is kept" {
-  var app = started(1, :apprentice)
-  _ = type_keys(edit app, lose_game)
-  expect type_keys(edit app, "n3").contains("The Owls go first.")
-  expect app.game.rack.trunk_size() == 30 and app.printouts.size == 1
-}
-
 test "whatever is typed, no garment is shown twice in a scene and every message fits" (seed: Int) {
   set_time_limit(120s)
   var app = App { ..App.new(seed), has_notes: each(false, true) }, rng = random.new(seed)
@@ -187,13 +140,6 @@ test "an empty hook can't be taken, and a bare rack is a draw" {
   expect app.printouts.is_empty()
 }
 
-test "a player who looks at their own cast during the computer's turn still sees it afterward" {
-  var app = started(1, :apprentice)
-  expect type_keys(edit app, "1\r \t").contains("Larks  scene")
-  app.step_computer()
-  expect type_keys(edit app, "").contains("Larks  scene")
-}
-
 test "x, Backspace or Delete takes off just the piece at the cursor" {
   var app = with_queen_fitted()
   (app.role, app.kind) = (queen, :coat)
@@ -209,136 +155,6 @@ test "a turn's summary has the garment that was taken, and only the roles that a
   _ = type_keys(edit app, "1\r")
   garment = app.game.rack.offer(0, 0) else panic("the trunk hasn't run out")
   expect type_keys(edit app, "1\r").contains("The Larks took the {garment.name()}. Owls to play.")
-}
-
-test "the player can't touch the computer's costumes, or deal again in the middle of a game" {
-  var app = started(1, :apprentice)
-  _ = type_keys(edit app, "1\r ")
-  before = copy app
-  expect app.game.turn == 1 and app.game.phase is :dressing
-  app.fitting[queen] = costume_of(red_set)
-  fitting = app.fitting
-
-  _ = type_keys(edit app, each("x", "u", "h", "n", "1", down))
-  expect app.game == before.game and app.fitting == fitting and app.dialog is :closed
-}
-
-test "n does nothing until the game is over, and then the companies keep alternating" {
-  var app = started(1)
-  for first in [0, 1, 0] {
-    game = app.game
-    _ = type_keys(edit app, "n")
-    expect app.game == game and game.turn == first
-    _ = type_keys(edit app, "{draw_game}n3")
-  }
-}
-
-test "the computer waits while the rules are open, or the window is too small" {
-  var app = started(1, :apprentice)
-  _ = type_keys(edit app, "1\r")
-  (keys, size) = each(("?", (80, 24)), ("q", (80, 24)), ("", (79, 24)))
-  var session = ui.Session.new(size)
-  session.send_keys(keys)
-  for _ in 0..3 {
-    _ = render(edit session, edit app)
-    session.advance(computer_pause)
-  }
-
-  expect app.game.turn == 1 and app.game.phase is :drafting
-}
-
-const question = "Abandon this game? (y/n)"
-
-test "in a window that's too small, q asks first, and the game comes back with its box open" {
-  small = each((79, 24), (40, 10))
-  var app = App.new(7), session = ui.Session.new((80, 24))
-  picker = send(edit session, edit app, "31 ")
-  expect picker.contains("Which shoes for the Bride?")
-
-  _ = resize(edit session, edit app, small)
-  expect send(edit session, edit app, "q").contains(question)
-  expect send(edit session, edit app, "1").contains("Enlarge the window")
-  expect resize(edit session, edit app, (80, 24)) == picker and app.fitting == empty_plan
-
-  _ = resize(edit session, edit app, small)
-  _ = send(edit session, edit app, "q")
-  expect not session.has_quit()
-  _ = send(edit session, edit app, "y")
-  expect session.has_quit()
-}
-
-test "the question stays until it's answered, whichever way the window is resized" {
-  var app = App.new(7), session = ui.Session.new((80, 24))
-  _ = send(edit session, edit app, "3")
-  _ = resize(edit session, edit app, (79, 24))
-  _ = send(edit session, edit app, "q")
-  expect resize(edit session, edit app, (80, 24)).contains(question)
-  expect not send(edit session, edit app, "n").contains(question)
-
-  _ = send(edit session, edit app, "q")
-  expect resize(edit session, edit app, (79, 24)).contains(question) and not session.has_quit()
-  _ = send(edit session, edit app, "y")
-  expect session.has_quit()
-}
-
-test "in a window of any size, q asks before it abandons a game" (columns: u8, rows: u8) {
-  var app = started(1), session = ui.Session.new((Int(columns), Int(rows)))
-  _ = send(edit session, edit app, "q")
-  expect not session.has_quit() and resize(edit session, edit app, (80, 24)).contains(question)
-}
-
-test "through any keys, resizes and waits, only y at the question abandons a game" (seed: Int) {
-  set_time_limit(120s)
-  sizes = [(80, 24), (100, 30), (79, 24), (80, 23)]
-  keys = ["q", "q", "q", "y", "n", "1", "2", " ", " ", "\r", "h", "b", "?", "\t", down, escape]
-  var app = started(seed, each(none, some(rival.Skill.apprentice))), rng = random.new(seed)
-  var session = ui.Session.new(sizes[0]), screen = render(edit session, edit app)
-
-  // The table as it was when the question was asked, if that was in a window that's too small.
-  var to_come_back: Text? = none
-  for _ in 0..200 {
-    if app.game.is_over() { break }
-    before = copy app
-    (was_asking, was_small) = (screen.contains(question), screen.contains("Enlarge the window"))
-    var should_ask = was_asking
-    match rng.below(5) {
-      0 => screen = resize(edit session, edit app, sizes[rng.below(sizes.size)])
-      1 => {
-        session.advance(computer_pause)
-        screen = render(edit session, edit app)
-      }
-      else => {
-        key = keys[rng.below(keys.size)]
-        screen = send(edit session, edit app, key)
-        if was_asking and key == "y" {
-          expect session.has_quit()
-          return
-        }
-
-        should_ask = not was_asking and key == "q" and (was_small or before.dialog is :closed)
-      }
-    }
-
-    expect not session.has_quit() and screen.contains(question) == should_ask
-    if was_asking or was_small {
-      expect app.game == before.game and app.fitting == before.fitting
-    }
-
-    if was_small and should_ask { to_come_back = screen_of(App { ..before, spin: 0 }) }
-    if not should_ask and to_come_back.take() is some(table_top) {
-      expect screen_of(App { ..app, spin: 0 }) == table_top
-    }
-  }
-}
-
-test "before a game has started or once it's over, q quits at once from a window that's too small" {
-  (win, draw) = ("1{lose_game}", "3{draw_game}")
-  var app = App.new(1), session = ui.Session.new((80, 24))
-  _ = send(edit session, edit app, each("", "?", win, "{win}n", "{win}n?", draw, "{draw}?"))
-  _ = resize(edit session, edit app, (79, 24))
-  expect not session.has_quit()
-  _ = send(edit session, edit app, "q")
-  expect session.has_quit()
 }
 
 test "a turn can't end with a note broken, and the refusal names it and changes nothing" {

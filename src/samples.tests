@@ -43,6 +43,9 @@ pub const herald = 3
 pub const page = 4
 pub const fool = 5
 
+// With seed 7, the Larks play A Wedding at Sea.
+pub const bride = 0
+
 pub fn card(name: Str) -> Garment {
   garments.deck().first_where(garment => garment.name() == name) else panic("there's no {name}")
 }

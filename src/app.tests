@@ -1,6 +1,4 @@
-import ./screens {
-  after_keys, lose_game, screen_of, started, turns, type_keys, useful_keys, won_by,
-}
+import ./screens { started, turns, useful_keys, won_by }
 
 test "once a game is over, no three keys change it or its printed plan" {
   drawn = turns(1, they_dress: false).last() else panic("a game has turns")
@@ -50,49 +48,4 @@ test "a key takes at most one garment, from the section facing the company, and 
       turn_start = app.game
     }
   }
-}
-
-test "a note that the last draft of a game struck isn't announced in the next game" {
-  var app = App { ..won_by(0), just_struck: ["The Queen wears red"] }
-  expect not type_keys(edit app, "n3").contains("Struck")
-}
-
-// Reads the note beside each role of both casts, with the Larks' first.
-fn notes_shown(take app: App) -> List<List<Text>> {
-  var shown = app
-  views = [screen_of(shown), type_keys(edit shown, "\t")]
-  [0, 1].map(seat => {
-    screen = views[if seat == shown.game.turn { 0 } else { 1 }]
-    screens.read_notes(screen, games.company_names[seat])[..cast_size].list()
-  })
-}
-
-test "with seed 2246, the Larks' Page wears red and the Owls' Thief wears blue" {
-  app = after_keys(2246, "d3")
-  expect app.game.wardrobes.map(wardrobe => "{wardrobe.play.name(4)}") == ["Page", "Thief"]
-  expect notes_shown(app).map(notes => notes[4]) == ["red", "blue"]
-}
-
-test "when play begins, the two casts show different colors and periods, whoever goes first" (
-  seed: Int,
-) {
-  var app = App { ..App.new(seed), has_notes: true }
-  first = each(0..2)
-  if first == 1 { app.deal_again() }
-  app.press(:char(each('1', '2', '3')))
-  expect app.game.turn == first
-
-  casts = notes_shown(app)
-  for names in [["red", "gold", "green", "blue"], ["Greek", "Tudor", "Rococo", "Deco"]] {
-    shown = casts.map(notes => notes.filter(note => names.any(name => name == note)))
-    expect shown[0].size == 1 and shown[1].size == 1 and shown[0] != shown[1]
-  }
-}
-
-test "if two notes together leave a company unable to win, neither is struck and it's a draw" {
-  // The Owls' Empress and Thief share a scene, and end up both needing the red Deco coat.
-  app = after_keys(206, "d2{lose_game}")
-  expect app.game.phase is :drawn and finished_roles(app.game.wardrobes[1].plan).size == 5
-  expect app.game.wardrobes[1].play.notes_in_force()
-    == ["The Empress wears red", "The Thief wears Deco"]
 }

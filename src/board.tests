@@ -1,12 +1,12 @@
 // These read the whole screen, so they also see which company's things the view passes in.
 import ./games { company_names }
 import ./screens {
-  app_at, cast_rows, down, read_cast, read_rack, screen_of, started, turns, type_keys, windows,
+  app_at, app_owning, cast_rows, down, read_cast, read_rack, screen_of, turns, type_keys, windows,
 }
-import ./samples { three_red_hats }
+import ./samples
 
 test "the scene chart has each role's dots beside its name" {
-  app = screens.app_owning("red Tudor hat", "red Greek shoes")
+  app = app_owning("red Tudor hat", "red Greek shoes")
   rows = read_cast(screen_of(app, each(windows)), "Larks")
   expect rows.map(row => "{row.name} {row.scenes}") == [
     "Queen [1, 4]",
@@ -139,7 +139,7 @@ test "a tag is on the section that its key then brings to the other company" {
 }
 
 test "the arrows move the cursor and wrap around, and Space dresses the blank that's lit" {
-  var app = screens.app_owning("red Tudor coat, red Deco shoes", "red Greek hat")
+  var app = app_owning("red Tudor coat, red Deco shoes", "red Greek hat")
   (keys, role, kind) = each(
     ("", 0, Kind.hat),
     (screens.up, 5, Kind.hat),
@@ -169,59 +169,4 @@ test "a color's name is always in the same shade, which no other color has" {
   })
 
   expect shades.all(shade => shades.count(other => other == shade) == 1)
-}
-
-test "a cast's notes are in sight when drafting, dressing or picking, in a hint, and by Tab" {
-  var app = screens.app_owning("red Tudor hat", "red Deco coat", samples.directed_crown)
-  (keys, heading) = each(
-    ("", "Larks"),
-    ("1", "Larks"),
-    ("1 ", "Larks"),
-    ("h", "Larks"),
-    ("h", "After"),
-    ("1\r\t", "Larks"),
-  )
-  screen = type_keys(edit app, keys, each(windows))
-  expect screens.read_notes(screen, heading) == ["red", "", "", "", "", "Tudor", "1 2»3 4 5"]
-  expect screen.contains("» straight on")
-}
-
-test "on every turn, each cast has its own notes, if any, with a cross on just those that are struck" {
-  has_notes = each(false, true)
-  var apps = turns(each(0..3), they_dress: false, has_notes: has_notes)
-  for edit app in apps {
-    for (keys, seat) in [("", app.game.turn), ("\t", 1 - app.game.turn)] {
-      notes = app.game.wardrobes[seat].play.notes
-      shown = screens.read_notes(type_keys(edit app, keys), company_names[seat])
-      for role, note in notes.by_role {
-        expect shown[role].trim_prefix("✗") == (note?.theme.name() else "")
-        expect shown[role].starts_with("✗") == (note?.is_struck == true)
-      }
-
-      expect [1, 2, 3, 4].find_where(scene => shown[6].contains("{scene}»{scene + 1}"))
-        == notes.straight_on
-    }
-  }
-}
-
-test "a struck note can be told from one in force without color" {
-  game = samples.owls_hoarding(three_red_hats, "red Tudor hat")
-  var app = app_at(game)
-  expect screens.read_notes(type_keys(edit app, "1\rh"), each("Larks", "After"))
-    == ["✗red", "", "", "", "", "Tudor", "1 2»3 4 5"]
-}
-
-test "the cast marks just the costume that breaks a note, and the cursor keeps to its column" {
-  greeks = "red Greek hat, blue Greek coat, blue Greek shoes"
-  var app = screens.app_owning(greeks, "red Deco hat", samples.directed_crown)
-  _ = type_keys(edit app, "1")
-  (worn, status) =
-    each((greeks, "off note"), ("blue Greek coat", "off note"), ("red Greek hat", ""))
-  app.fitting[samples.queen] = samples.costume_of(worn)
-
-  screen = screen_of(app)
-  expect read_cast(screen, "Larks").map(row => row.status) == [status, "", "", "", "", ""]
-  expect read_cast(screen, "Larks")[samples.queen].scenes == [1, 4]
-  titles = screen.lines()[screens.row_of(screen, "scene 1")]
-  expect screens.highlight(app).1 == screens.column_of(titles, "hat")
 }

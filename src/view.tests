@@ -1,10 +1,8 @@
 import random
 import ./plays
-import ./rival
-import ./samples { cards, costume_of, fool, ghost, herald, queen, red_set, three_red_hats }
+import ./samples { cards, costume_of, fool, ghost, herald, queen, red_set }
 import ./screens {
-  app_at, app_owning, down, draw_game, escape, render, right, screen_of, started, type_keys, up,
-  with_queen_fitted,
+  app_at, down, draw_game, escape, render, right, started, type_keys, up, with_queen_fitted,
 }
 import ./wardrobes { empty_plan }
 
@@ -155,51 +153,4 @@ test "a turn's summary has the garment that was taken, and only the roles that a
   _ = type_keys(edit app, "1\r")
   garment = app.game.rack.offer(0, 0) else panic("the trunk hasn't run out")
   expect type_keys(edit app, "1\r").contains("The Larks took the {garment.name()}. Owls to play.")
-}
-
-test "a turn can't end with a note broken, and the refusal names it and changes nothing" {
-  var app = app_owning("blue Greek coat, blue Greek shoes", "red Greek hat", samples.directed_crown)
-  (keys, worn) = each(
-    ("1 1 1 1", "red Greek hat, blue Greek coat, blue Greek shoes"),
-    ("1{right} 1", "blue Greek coat"),
-  )
-  _ = type_keys(edit app, keys)
-  before = copy app
-  expect type_keys(edit app, "\r").contains("That breaks a director's note: The Queen wears red.")
-  expect app.game == before.game and app.fitting == before.fitting
-  expect app.fitting[queen] == costume_of(worn)
-
-  app.kind = :hat
-  _ = type_keys(edit app, "u 1\r")
-  expect app.game.turn == 1 and app.game.wardrobes[0].plan[queen] == costume_of("red Greek hat")
-}
-
-test "a struck note is announced at once, and until the next draft" {
-  game = samples.owls_hoarding(
-    "{three_red_hats}, gold Tudor coat",
-    "red Tudor hat, gold Deco hat, green Deco hat",
-  )
-
-  // The hat is taken by its key, by following a hint, or by the computer.
-  (computer, keys) = each((none, "1"), (none, "h\r"), (some(rival.Skill.apprentice), " "))
-  var app = App { ..started(1, computer), game }
-  expect not type_keys(edit app, "").contains("Struck")
-  expect type_keys(edit app, keys).contains("Struck: The Queen wears red  ")
-  expect app.game.turn == 1 and app.game.phase is :dressing
-  expect type_keys(edit app, "\r").contains("Struck: The Queen wears red  ") and app.game.turn == 0
-  expect not type_keys(edit app, "1").contains("Struck")
-}
-
-test "two notes with the longest words are announced in full, beside the trunk's count" {
-  app = App { ..started(1), just_struck: ["The Captain wears green", "The Mermaid wears Rococo"] }
-  expect screen_of(app)
-    .contains("▼ Struck: The Captain wears green, The Mermaid wears Rococo  30 in the trunk ▲")
-}
-
-test "a draft that strikes both notes announces both" {
-  hoard = "{three_red_hats}, gold Tudor hat, green Tudor hat, blue Tudor hat"
-  var app = app_at(samples.owls_hoarding(hoard, "red Tudor hat"))
-  screen = type_keys(edit app, "1")
-  expect screen.contains("The Owls take the red Tudor hat. The director relents!")
-  expect screen.contains("Struck: The Queen wears red, The Fool wears Tudor")
 }

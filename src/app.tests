@@ -1,20 +1,17 @@
-import ./screens { started, turns, useful_keys, won_by }
+// A turn at the table, from the draft to laying down, and how a game ends.
+import ./paint
+import ./samples { cards, costume_of, fool, ghost, herald, queen, red_set }
+import ./screens {
+  app_at, down, draw_game, escape, right, started, turns, type_keys, up, useful_keys,
+  with_queen_fitted, won_by,
+}
 
-test "once a game is over, no three keys change it or its printed plan" {
-  drawn = turns(1, they_dress: false).last() else panic("a game has turns")
-  end = each(won_by(0), won_by(1), drawn)
-  for first in useful_keys {
-    for second in useful_keys {
-      var app = copy end
-      app.press(first)
-      app.press(second)
-      for third in useful_keys {
-        var last = copy app
-        last.press(third)
-        expect last.game == end.game and last.printouts == end.printouts
-      }
-    }
-  }
+test "a number takes a garment, and Enter passes the turn" {
+  var app = started(1)
+  garment = app.game.rack.offer(0, 1) else panic("the rack starts full")
+  expect type_keys(edit app, "2").contains("The Larks take the {garment.name()}.")
+  expect type_keys(edit app, "2\r").contains("1 → Larks")
+  expect app.game.turn == 1 and app.game.wardrobes[0].garments == [garment]
 }
 
 test "a key takes at most one garment, from the section facing the company, and only b returns one" (
@@ -46,6 +43,131 @@ test "a key takes at most one garment, from the section facing the company, and 
     if before.phase is :dressing and app.game.phase is not :dressing {
       expect app.game.wardrobes[seat].garments.size == turn_start.wardrobes[seat].garments.size + 1
       turn_start = app.game
+    }
+  }
+}
+
+test "a costume is put on piece by piece, and laid down when the turn ends" {
+  var app = with_queen_fitted()
+  expect type_keys(edit app, "").contains("red Tudor     red Deco      red Greek     ✓ red")
+  expect app.game.wardrobes[0].plan == empty_plan
+
+  expect type_keys(edit app, "\r").contains("Larks ●○○○○○")
+  expect type_keys(edit app, "\t").contains("✓ red")
+}
+
+test "x, Backspace or Delete takes off just the piece at the cursor" {
+  var app = with_queen_fitted()
+  (app.role, app.kind) = (queen, :coat)
+  key = each("x", "\x7f", "\x1b[3~")
+  expect type_keys(edit app, key).contains("The Queen takes off the red Deco coat.")
+  expect app.fitting[queen] == costume_of("red Tudor hat, red Greek shoes")
+}
+
+test "a turn can't end with a mismatched costume" {
+  var app = with_queen_fitted()
+  screen = type_keys(edit app, "{right}{right} {down}\r\r")
+  expect screen.contains("mismatch") and screen.contains("The Queen's costume has to be all one")
+  expect app.game.phase is :dressing
+}
+
+test "a turn can't end with a finished costume undone, and u puts it back" {
+  var app = with_queen_fitted()
+  _ = type_keys(edit app, "\r1\r1")
+  (app.role, app.kind) = (queen, :hat)
+  screen = type_keys(edit app, "x\r")
+  expect screen.contains("undone") and screen.contains("The Queen's costume was finished.")
+
+  _ = type_keys(edit app, "u\r")
+  expect app.game.turn == 1 and app.game.wardrobes[0].plan[queen].hat is not none
+}
+
+test "a refusal names the role whose costume is at fault" {
+  (role, name) = each((ghost, "Ghost"), (herald, "Herald"), (fool, "Fool"))
+  reds = cards(red_set)
+  odd_hat = samples.card("blue Rococo hat")
+  var plan = empty_plan
+  for garment in reds {
+    if plays.calls_for(role, garment.kind) { plan[role].set(garment.kind, garment.look) }
+  }
+
+  var app = app_at(samples.game_owning(reds, [odd_hat], plan))
+  _ = type_keys(edit app, "1")
+  app.fitting[role].hat = odd_hat.look
+  expect type_keys(edit app, "\r").contains("The {name}'s costume has to be all one")
+  app.fitting[role].hat = none
+  expect type_keys(edit app, "\r").contains("The {name}'s costume was finished.")
+}
+
+test "a turn's summary has the garment that was taken, and only the roles that are new" {
+  var app = with_queen_fitted()
+  expect type_keys(edit app, "\r")
+    .contains("The Larks took the red Greek shoes and dressed 1 more.")
+  _ = type_keys(edit app, "1\r")
+  garment = app.game.rack.offer(0, 0) else panic("the trunk hasn't run out")
+  expect type_keys(edit app, "1\r").contains("The Larks took the {garment.name()}. Owls to play.")
+}
+
+test "whatever is typed, no garment is shown twice in a scene and every message fits" (seed: Int) {
+  set_time_limit(120s)
+  var app = App { ..App.new(seed), has_notes: each(false, true) }, rng = random.new(seed)
+  keys = [
+    "1",
+    "2",
+    "3",
+    "9",
+    " ",
+    " ",
+    " ",
+    "\r",
+    "\r",
+    "h",
+    "x",
+    "u",
+    "b",
+    "\t",
+    "?",
+    "q",
+    "n",
+    "p",
+    "é",
+    up,
+    down,
+    right,
+    "\x1b[D",
+    escape,
+  ]
+  for _ in 0..300 {
+    _ = type_keys(edit app, keys[rng.below(keys.size)])
+    plan = app.shown_plan()
+    expect app.message.char_count() < paint.columns
+    expect app.wardrobe().play.chart.all(scene => scene.all(one => scene.all(other => {
+      one == other or plan[one].shared_with(plan[other]) is none
+    })))
+  }
+}
+
+test "an empty hook can't be taken, and a bare rack is a draw" {
+  var app = started(1)
+  while app.game.rack.offer(app.game.turn, 0) is not none { _ = type_keys(edit app, "1\r") }
+  expect type_keys(edit app, "1").contains("Hook 1 is empty.")
+  expect type_keys(edit app, draw_game).contains("It's a draw.")
+  expect app.printouts.is_empty()
+}
+
+test "once a game is over, no three keys change it or its printed plan" {
+  drawn = turns(1, they_dress: false).last() else panic("a game has turns")
+  end = each(won_by(0), won_by(1), drawn)
+  for first in useful_keys {
+    for second in useful_keys {
+      var app = copy end
+      app.press(first)
+      app.press(second)
+      for third in useful_keys {
+        var last = copy app
+        last.press(third)
+        expect last.game == end.game and last.printouts == end.printouts
+      }
     }
   }
 }

@@ -1,8 +1,12 @@
-// These read the whole screen, so they also see which company's things the view passes in.
+// The pictures of the rack, the grids and the cast, and the cursor. These read the whole screen, so
+// they also see which company's things the view passes in.
+import extra/term_ui as ui
 import ./games { company_names }
 import ./screens {
-  app_at, app_owning, cast_rows, down, read_cast, read_rack, screen_of, turns, type_keys, windows,
+  app_at, app_owning, cast_rows, down, read_cast, read_rack, render, screen_of, started, turns,
+  type_keys, windows,
 }
+import ./view { notch_time }
 import ./samples
 
 test "the scene chart has each role's dots beside its name" {
@@ -85,6 +89,15 @@ test "on every turn, each company's grid has its own garments, and its lights it
   }
 }
 
+test "the screen shows the rack, and where each hook would turn it" {
+  var app = started(1)
+  screen = type_keys(edit app, "")
+  for hook in 0..3 {
+    garment = app.game.rack.offer(0, hook) else panic("the rack starts full")
+    expect screen.contains("{hook + 1} {garment.name()}") and screen.contains("{hook + 1} → Owls")
+  }
+}
+
 test "on every turn, the rack has each garment in its place, and numbers those on offer" {
   window = each(windows)
   for app in turns(1, they_dress: false) {
@@ -136,6 +149,19 @@ test "a tag is on the section that its key then brings to the other company" {
   }
 
   expect shared_tags > 0
+}
+
+test "the rack is seen to turn, a notch at a time" {
+  var app = started(1), session = ui.Session.new((80, 24))
+  name = app.game.rack.offer(0, 0)?.name() else panic("the rack starts full")
+  session.send_keys("3")
+  for (row, column) in [(6, 31), (6, 57), (2, 57), (2, 31)] {
+    line = render(edit session, edit app).lines()[row].char_list()
+    expect line[column..].starts_with(name.char_list())
+    session.advance(notch_time)
+  }
+
+  expect app.spin == 0
 }
 
 test "the arrows move the cursor and wrap around, and Space dresses the blank that's lit" {

@@ -1,9 +1,9 @@
 // A turn at the table, from the draft to laying down, and how a game ends.
 import ./paint
-import ./samples { cards, costume_of, fool, ghost, herald, queen, red_set }
+import ./samples { bride, captain, cards, costume_of, fool, ghost, herald, queen, red_set }
 import ./screens {
-  app_at, down, draw_game, escape, right, started, turns, type_keys, up, useful_keys,
-  with_queen_fitted, won_by,
+  after_keys, app_at, down, draw_game, escape, left, message_on, right, screen_of, started, turns,
+  type_keys, up, useful_keys, with_queen_fitted, won_by,
 }
 
 test "a number takes a garment, and Enter passes the turn" {
@@ -62,6 +62,27 @@ test "x, Backspace or Delete takes off just the piece at the cursor" {
   key = each("x", "\x7f", "\x1b[3~")
   expect type_keys(edit app, key).contains("The Queen takes off the red Deco coat.")
   expect app.fitting[queen] == costume_of("red Tudor hat, red Greek shoes")
+}
+
+test "x on a blank changes nothing, and u takes off what was put on" {
+  var app = after_keys(7, "31 q")
+  before = screen_of(app)
+  expect type_keys(edit app, "x") == before
+  expect message_on(type_keys(edit app, " 1")) == "The Bride puts on the red Rococo shoes."
+  expect app.fitting[bride] == costume_of("red Rococo shoes")
+  expect message_on(type_keys(edit app, "u"))
+    == "The costumes are back as they were at the start of the turn."
+  expect app.fitting == empty_plan
+}
+
+test "the cursor goes to the first blank for a drafted garment, and then to that role's next" {
+  var app = after_keys(7, "31  \r{"1\r".repeat(3)}")
+  expect message_on(type_keys(edit app, "1")) == "The Larks take the blue Rococo shoes."
+  expect app.fitting[bride].shoes is not none and (app.role, app.kind) == (captain, Kind.shoes)
+
+  _ = type_keys(edit app, " 2")
+  expect app.fitting[captain] == costume_of("blue Rococo shoes")
+  expect (app.role, app.kind) == (captain, Kind.hat)
 }
 
 test "a turn can't end with a mismatched costume" {
@@ -134,7 +155,7 @@ test "whatever is typed, no garment is shown twice in a scene and every message 
     up,
     down,
     right,
-    "\x1b[D",
+    left,
     escape,
   ]
   for _ in 0..300 {

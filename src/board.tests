@@ -61,6 +61,13 @@ test "Tab in the middle of dressing shows the other company's costumes, and keep
   expect read_cast(type_keys(edit app, "\t"), "Larks") == fitting
 }
 
+test "after Tab, an arrow brings back the company's own cast, and moves the cursor" {
+  var app = screens.after_keys(7, "31")
+  expect type_keys(edit app, "\t").contains("Owls   scene")
+  screen = type_keys(edit app, down)
+  expect screen.contains("Larks  scene") and screen.contains("›Captain")
+}
+
 test "on every turn, the cast is that company's, and Tab shows the other's" {
   window = each(windows)
   var apps = turns(each(0..3), they_dress: true, has_notes: each(false, true))

@@ -7,10 +7,10 @@ import ./games { company_names }
 import ./garments
 import ./hints { Hint }
 import ./plays
-import ./samples { costume_of, fool, herald, queen, usurper }
+import ./samples { costume_of, fool, herald, parson, queen, usurper }
 import ./screens {
-  after_keys, app_owning, cast_rows, escape, marks_between, notes_of, read_cast, read_marks,
-  started, turns, type_keys, windows,
+  after_keys, app_owning, cast_rows, escape, marks_between, message_on, notes_of, read_cast,
+  read_marks, started, turns, type_keys, windows,
 }
 import ./wardrobes
 
@@ -24,6 +24,17 @@ test "a hint is shown, and is followed only at Enter" {
   expect app.game.phase is :drafting
   expect type_keys(edit app, "h\rh").contains("You've dressed as many as you can")
   expect type_keys(edit app, "\r").contains("Larks ●○○○○○")
+}
+
+test "Space follows a hint, as Enter does" {
+  var app = after_keys(7, "3{"1\r".repeat(4)}")
+  expect type_keys(edit app, "h").contains("The green Rococo coat on hook 2 completes a costume.")
+
+  var twin = copy app
+  screen = type_keys(edit app, " ")
+  expect screen == type_keys(edit twin, "\r") and screen.contains("25 in the trunk")
+  expect read_cast(screen, "Larks")[parson].pieces == ["green Deco", "green Rococo", ""]
+  expect message_on(screen) == "The cast is dressed as the hint showed. Press Enter to lay it down."
 }
 
 test "a hint says that shoes complete a costume" {

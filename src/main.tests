@@ -2,7 +2,7 @@
 import sockets { FakeSignals }
 import system { FakeEnv, FakeLog, FakeStdin, FakeStdout }
 import unix { FakeTerminal }
-import ./screens { lose_game, put_screen_back, type_keys }
+import ./screens { draw_game, lose_game, put_screen_back, type_keys }
 
 with Env = FakeEnv.new(),
   Log = FakeLog.new(),
@@ -91,4 +91,13 @@ test "quitting from a window that's too small is a success, and prints the plans
   Stdin.after(3s, to_quit)
   expect main() == 0
   expect printed().contains("WARDROBE PLAN")
+}
+
+test "after a draw, q is a success and prints nothing" {
+  run_as_written()
+  Env.arguments = ["--seed", "7"]
+  Stdin.after(500ms, "3")
+  Stdin.after(1s, draw_game)
+  Stdin.after(2s, "q")
+  expect main() == 0 and printed().is_empty()
 }

@@ -4,7 +4,8 @@ import ./dialogs { rule_lines }
 import ./plays
 import ./rival
 import ./screens {
-  after_keys, draw_game, lose_game, notes_of, screen_of, started, type_keys, windows,
+  after_keys, draw_game, escape, lose_game, message_on, notes_of, screen_of, started, type_keys,
+  windows,
 }
 
 test "the menu chooses the rival, and leads to the rules and back" {
@@ -14,6 +15,12 @@ test "the menu chooses the rival, and leads to the rules and back" {
   expect type_keys(edit app, "?").contains("How to play")
   expect type_keys(edit app, "1").contains("ONE WARDROBE, WHOLE CAST")
   expect type_keys(edit app, key).contains("30 in the trunk") and app.computer == computer
+}
+
+test "a game opens by saying who goes first, and against the computer which company is yours" {
+  (key, message) =
+    each(("1", "The Larks go first. You are the Larks."), ("3", "The Larks go first."))
+  expect message_on(screen_of(after_keys(7, key))) == message
 }
 
 test "the rules explain the notes, and fit inside their box in any window" {
@@ -27,6 +34,14 @@ test "the rules explain the notes, and fit inside their box in any window" {
 test "the rules list b" {
   var app = App.new(1)
   expect type_keys(edit app, "?", each(windows)).contains(" b       put back this turn's garment")
+}
+
+test "from the rules, a key goes back to the table of a game that's over, and not to the menu" {
+  var app = after_keys(7, "1{lose_game}{escape}")
+  table_top = screen_of(app)
+  expect table_top.contains("Owls ●●●●●●")
+  expect type_keys(edit app, "?").contains("How to play")
+  expect type_keys(edit app, "z") == table_top
 }
 
 test "d turns the notes on and off, and seed 7 deals the same play and rack either way" {

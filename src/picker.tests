@@ -3,7 +3,10 @@ import ./app { App }
 import ./garments
 import ./plays { Role }
 import ./samples { cards, costume_of, fool, ghost, herald, queen, usurper }
-import ./screens { app_at, app_owning, down, escape, right, type_keys, up, with_queen_fitted }
+import ./screens {
+  after_keys, app_at, app_owning, down, escape, left, right, screen_of, type_keys, up,
+  with_queen_fitted,
+}
 import ./wardrobes { empty_plan }
 
 test "the picker doesn't open if there's nothing to pick" {
@@ -39,6 +42,23 @@ test "the picker's numbers and highlight say which garment a key puts on, even w
     hat = chosen.fitting[queen].garment(:hat) else panic("{number} put nothing on")
     expect screen.contains("│ {number} {hat.name()}")
   }
+}
+
+test "a key that names no garment does nothing, and q closes the picker without a question" {
+  var app = App { ..after_keys(7, "31"), spin: 0 }  // The rack has finished turning.
+  table_top = screen_of(app)
+  picker = type_keys(edit app, " ")
+  expect picker.contains("│ 1 red Rococo shoes") and not picker.contains("│ 2 ")
+  for key in ["0", "2", "9", "x"] { expect type_keys(edit app, key) == picker }
+  expect type_keys(edit app, "q") == table_top and not app.has_quit
+}
+
+test "the picker opens at the garment that the role is wearing" {
+  var app = after_keys(7, "31  \r{"1\r".repeat(3)}1 2")
+  screen = type_keys(edit app, "{left} ")
+  expect screen.contains("Which shoes for the Captain?")
+    and screen.contains("│ 2 blue Rococo shoes")
+  expect screens.highlight(app).2 == "blue Rococo shoes"
 }
 
 test "the picker warns of just the garments that wouldn't match" {

@@ -1,7 +1,9 @@
 // The box that shows the winner's wardrobe plan. printout.tests checks the plan's words, and
 // main.tests that it's printed.
 import ./printout
-import ./screens { down, escape, lose_game, started, type_keys, windows, won_by }
+import ./screens {
+  after_keys, down, draw_game, escape, lose_game, screen_of, started, type_keys, windows, won_by,
+}
 
 test "a win opens the winner's plan, which scrolls to its last line" {
   var app = started(1, :apprentice)
@@ -46,6 +48,23 @@ test "the wardrobe plan says that there's more until it can scroll no further" {
     expect screen.contains("↓ more") == (next != screen)
     screen = next
   }
+}
+
+test "Page Down shows the plan's last line, and Page Up its top" {
+  var app = after_keys(7, "1{lose_game}")
+  top = screen_of(app)
+  last_line = "{app.printout_lines().last() else panic("the plan is empty")}"
+  expect top.contains("The Owls dress 6 roles with 9 garments.") and not top.contains(last_line)
+
+  bottom = type_keys(edit app, screens.page_down)
+  expect bottom.contains(last_line) and not bottom.contains("↓ more")
+  expect type_keys(edit app, screens.page_up) == top
+}
+
+test "after a draw, p has no plan to show" {
+  var app = after_keys(7, "3{draw_game}")
+  drawn = screen_of(app)
+  expect drawn.contains("It's a draw.") and type_keys(edit app, "p") == drawn
 }
 
 test "after a second win, p shows the second plan, and both are kept to be printed" {

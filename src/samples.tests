@@ -45,6 +45,8 @@ pub const fool = 5
 
 // With seed 7, the Larks play A Wedding at Sea.
 pub const bride = 0
+pub const captain = 1
+pub const parson = 3
 
 pub fn card(name: Str) -> Garment {
   garments.deck().first_where(garment => garment.name() == name) else panic("there's no {name}")

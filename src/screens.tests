@@ -18,6 +18,8 @@ pub const up = "\x1b[A"
 pub const down = "\x1b[B"
 pub const left = "\x1b[D"
 pub const right = "\x1b[C"
+pub const page_up = "\x1b[5~"
+pub const page_down = "\x1b[6~"
 pub const escape = "\x1b"
 
 // The escape code that leaves the full screen. The game is drawn before it, and plans are printed
@@ -169,6 +171,7 @@ pub fn highlight(app: App) -> (Int, Int, Text) {
   panic("nothing is highlighted")
 }
 
+pub fn message_on(screen: Str) -> Str { screen.lines()[22].trim() }
 pub fn line_of_keys(screen: Str) -> Str { screen.lines()[23].trim() }
 
 // Returns the column where this text starts.

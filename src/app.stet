@@ -165,13 +165,12 @@ fn App.press_at_table(edit self, key: Key) {
 
 fn App.draft(edit self, hook: Hook) {
   before = @game.rack.turned
-  in_force = @other_play().notes_in_force()
   garment = @game.draft(hook) else return @say("Hook {hook + 1} is empty.")
   @spin = (@game.rack.turned - before).floor_mod(racks.section_count)
   @fitting = @wardrobe().plan
   @kind = garment.kind
   @role = plays.roles.first_where(role => @is_gap(role, garment.kind)) else 0
-  @just_struck = in_force.filter(note => not @other_play().notes_in_force().has(note))
+  @just_struck = @game.struck_this_turn.map(((role, theme)) => @other_play().note_text(role, theme))
   @say("The {@company()} take the {garment.name()}.")
   if not @just_struck.is_empty() { @message.add(" The director relents!") }
 }

@@ -104,14 +104,21 @@ pub spec fn has_relented(before: Notes, after: Notes, rival_owns: [Garment]) -> 
   }
 }
 
-// Strikes each note that the other company's garments have made impossible to obey.
-pub fn relent(edit notes: Notes, rival_owns: [Garment]) {
+// Strikes each note that the other company's garments have made impossible to obey. Returns the
+// role and the color or period of each, leaving out any that was struck already.
+pub fn relent(edit notes: Notes, rival_owns: [Garment]) -> List<(Role, Theme)> {
   claim has_relented(old notes, notes, rival_owns)
+  claim result.is_empty() == (notes == old notes)
 
+  var struck = List<(Role, Theme)>()
   for role in 0..cast_size {
     edit note = notes.by_role[role] else continue
+    if note.is_struck { continue }
     if Kind.all.any(kind => calls_for(role, kind) and has_all_four(rival_owns, kind, note.theme)) {
       note.is_struck = true
+      struck.push((role, note.theme))
     }
   }
+
+  struck
 }

@@ -2,7 +2,7 @@
 // done that, it may put the garment back and draft again.
 import random
 import ./director
-import ./garments { Garment }
+import ./garments { Garment, Theme }
 import ./plays { Play, Role, cast_size }
 import ./racks { Hook, Rack, Seat, opposite }
 import ./wardrobes { Plan, Wardrobe, is_finished }
@@ -17,6 +17,8 @@ pub type Game {
   pub readonly wardrobes: [Wardrobe; 2],
   pub readonly turn: Seat,
   pub readonly phase: Phase = :drafting,
+  // The other company's notes that this turn's draft struck.
+  pub readonly struck_this_turn: List<(Role, Theme)> = [],
   // The rack and the trunk as they were before this turn's draft, while it can be put back.
   rack_before: Rack? = none,
 }
@@ -56,6 +58,7 @@ pub type Game {
   claim @lead(if @phase is :drafting { 1 - @turn } else { @turn }) is 0 | 1
 
   claim if @rack_before is some(rack) { @phase is :dressing and @could_go_back_to(rack) }
+  claim @struck_this_turn.is_empty() or (@phase is :dressing and @rack_before is none)
 
 spec fn Game.lead(self, seat: Seat) -> Int {
   @wardrobes[seat].garments.size - @wardrobes[1 - seat].garments.size
@@ -155,14 +158,13 @@ pub fn Game.draft(edit self, hook: Hook) -> Garment? {
 
   if @phase is not :drafting { return none }
   rack = @rack
-  notes = @wardrobes[opposite(@turn)].play.notes
   garment = try @rack.draft(@turn, hook)
   @wardrobes[@turn].add(garment)
-  @wardrobes[opposite(@turn)].strike_notes(@wardrobes[@turn].garments)
+  @struck_this_turn = @wardrobes[opposite(@turn)].strike_notes(@wardrobes[@turn].garments)
   @phase = :dressing
 
   // A note that's struck never comes back, so a draft that strikes one has to stand.
-  if @wardrobes[opposite(@turn)].play.notes == notes { @rack_before = rack }
+  if @struck_this_turn.is_empty() { @rack_before = rack }
   garment
 }
 
@@ -177,7 +179,7 @@ spec fn has_only_lost_notes(before: Wardrobe, after: Wardrobe, rival_owns: [Garm
 // Returns whether drafting from this hook now would strike a note, and so couldn't be put back.
 pub fn Game.would_strike(self, hook: Hook) -> Bool {
   var after = self
-  after.draft(hook) is not none and not after.can_put_back()
+  after.draft(hook) is not none and not after.struck_this_turn.is_empty()
 }
 
 pub fn Game.can_put_back(self) -> Bool { @rack_before is not none }
@@ -243,6 +245,7 @@ pub fn Game.lay_down(edit self, plan: Plan) {
 
   @wardrobes[@turn].rearrange(plan)
   @rack_before = none
+  @struck_this_turn = []
   if wardrobes.finished_roles(plan).size == cast_size {
     @phase = :won
   } else if @rack.is_bare() {

@@ -103,6 +103,7 @@ test "the rival's fourth of a kind strikes a note at once, if its role calls for
   expect game.struck(0) == []
   expect game.draft(0) == samples.card(taken)
   expect game.struck(0) == struck and game.wardrobes[0].play.notes.straight_on == 1
+  expect game.struck_this_turn.map(((role, _)) => role) == struck
 }
 
 test "a company's own fourth of a kind doesn't strike its note" {

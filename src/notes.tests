@@ -159,6 +159,8 @@ test "if two notes together leave a company unable to win, neither is struck and
   // The Owls' Empress and Thief share a scene, and end up both needing the red Deco coat.
   app = after_keys(206, "d2{lose_game}")
   expect app.game.phase is :drawn and finished_roles(app.game.wardrobes[1].plan).size == 5
-  expect app.game.wardrobes[1].play.notes_in_force()
-    == ["The Empress wears red", "The Thief wears Deco"]
+
+  play = app.game.wardrobes[1].play
+  in_force = plays.roles.filter_map(role => some(play.note_text(role, try play.theme_for(role))))
+  expect in_force == ["The Empress wears red", "The Thief wears Deco"]
 }

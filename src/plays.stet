@@ -80,11 +80,6 @@ pub fn Play.note_text(self, role: Role, theme: Theme) -> Text {
   "The {@name(role)} wears {theme.name()}"
 }
 
-// Returns the words of each color or period note that hasn't been struck.
-pub fn Play.notes_in_force(self) -> List<Text> {
-  roles.filter_map(role => some(@note_text(role, try @theme_for(role))))
-}
-
 // Returns the first scene that has both roles on stage, counting from 0.
 pub fn Play.scene_with(self, one: Role, other: Role) -> Int? {
   @chart.find_where(scene => scene.has(one) and scene.has(other))

@@ -148,7 +148,7 @@ test "a plan in which nothing changes hands says so" {
 
 test "the plan lists the notes under its heading, and says which was struck" {
   var wardrobe = wardrobe_of(garments.deck()[4..], samples.directed_crown)
-  wardrobe.strike_notes(cards("{three_red_hats}, red Tudor hat"))
+  _ = wardrobe.strike_notes(cards("{three_red_hats}, red Tudor hat"))
   wardrobe.rearrange(dresser.fullest_plan(wardrobe))
   expect wardrobes.finished_roles(wardrobe.plan).size == 6
 

@@ -109,7 +109,7 @@ pub fn Wardrobe.give_notes(edit self, notes: Notes) {
   @play.notes = notes
 }
 
-pub fn Wardrobe.strike_notes(edit self, rival_owns: [Garment]) {
+pub fn Wardrobe.strike_notes(edit self, rival_owns: [Garment]) -> List<(Role, Theme)> {
   director.relent(edit @play.notes, rival_owns)
 }
 

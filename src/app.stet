@@ -11,19 +11,21 @@ import ./rival { Skill }
 import ./wardrobes { Fault, Plan, Wardrobe, empty_plan, finished_roles }
 import ./dresser
 
-// A dialog takes every key while it's open.
+// A box that's open over the menu or the table, and takes every key. In a window that's too small,
+// the quit question can be asked over another box, which comes back if the question is withdrawn.
 pub type Dialog =
   | closed
   | picker(selected: Size)
   | hint(Hint)
   | printout(first_line: Size)
-  | menu
-  | rules(returns_to_menu: Bool)
+  | rules
   | confirm_quit(returns_to: Dialog)
 
 pub data App {
   rng: random.Rng,
   game: Game,
+  // Until the game that's been dealt has begun, the menu is shown in place of the table.
+  has_begun: Bool = false,
   // The company that went first in this game. They take turns at it, since it's an advantage.
   first: Seat = 0,
   // The computer plays the Owls. Without it, two people share the keyboard.
@@ -38,7 +40,7 @@ pub data App {
   is_peeking: Bool = false,
   // How many notches the picture of the rack still has to turn, to catch up with the game.
   spin: Size = 0,
-  dialog: Dialog = :menu,
+  dialog: Dialog = :closed,
   message: Text = "",
   // The notes that the latest draft struck. They're announced until the next one, which is longer
   // than a message lasts.
@@ -67,7 +69,7 @@ pub fn App.start(edit self, computer: Skill?) {
   }
 
   @computer = computer
-  @dialog = :closed
+  @has_begun = true
   @say("The {@company()} go first.{if computer is none { "" } else { " You are the Larks." }}")
 }
 
@@ -75,7 +77,8 @@ fn App.deal_again(edit self) {
   @first = racks.opposite(@first)
   @game = Game.deal(edit @rng, @first)
   @just_struck = []
-  @dialog = :menu
+  @has_begun = false
+  @dialog = :closed
   @say("")
 }
 
@@ -91,12 +94,11 @@ fn App.company(self) -> Str { games.company_names[@game.turn] }
 pub fn App.press(edit self, key: Key) {
   @spin = 0
   match @dialog {
-    :closed => @press_at_table(key)
+    :closed => if @has_begun { @press_at_table(key) } else { @press_in_menu(key) }
     :picker(selected) => @press_in_picker(key, selected)
     :hint(hint) => @press_in_hint(key, hint)
     :printout(first_line) => @press_in_printout(key, first_line)
-    :menu => @press_in_menu(key)
-    :rules(returns_to_menu) => @dialog = if returns_to_menu { :menu } else { :closed }
+    :rules => @dialog = :closed
     :confirm_quit(returns_to) => @press_in_question(key, returns_to)
   }
 }
@@ -106,17 +108,15 @@ pub fn App.press_while_paused(edit self, key: Key) {
   if @dialog is :confirm_quit(returns_to) {
     @press_in_question(key, returns_to)
   } else if key == :char('q') {
-    @ask_to_quit()
+    @quit_or_ask()
   }
 }
 
+fn App.is_under_way(self) -> Bool { @has_begun and not @game.is_over() }
+
 // Quits at once only if there's no game to lose.
-fn App.ask_to_quit(edit self) {
-  if @dialog is :menu | :rules(true) or @game.is_over() {
-    @has_quit = true
-  } else {
-    @dialog = :confirm_quit(@dialog)
-  }
+fn App.quit_or_ask(edit self) {
+  if @is_under_way() { @dialog = :confirm_quit(@dialog) } else { @has_quit = true }
 }
 
 fn App.press_in_question(edit self, key: Key, returns_to: Dialog) {
@@ -129,8 +129,8 @@ fn App.press_in_menu(edit self, key: Key) {
     :char('2') => @start(:master)
     :char('3') => @start(none)
     :char('d') => @has_notes = not @has_notes
-    :char('?') => @dialog = :rules(true)
-    :char('q') => @ask_to_quit()
+    :char('?') => @dialog = :rules
+    :char('q') => @quit_or_ask()
     else => {}
   }
 }
@@ -139,8 +139,8 @@ fn App.press_at_table(edit self, key: Key) {
   was_peeking = replace(edit @is_peeking, false)
   match (@game.phase, key) {
     (:won | :drawn, :char('n')) => @deal_again()
-    (_, :char('q')) => @ask_to_quit()
-    (_, :char('?')) => @dialog = :rules(false)
+    (_, :char('q')) => @quit_or_ask()
+    (_, :char('?')) => @dialog = :rules
     (_, :tab) => @is_peeking = not was_peeking
     (_, :enter | :char(' ')) if @is_computers_turn() => @step_computer()
     _ if @is_computers_turn() => {}
@@ -185,7 +185,7 @@ fn App.put_back(edit self) {
 fn App.other_play(self) -> read plays.Play { @game.wardrobes[racks.opposite(@game.turn)].play }
 
 pub fn App.is_computers_turn(self) -> Bool {
-  @computer is not none and @game.turn == 1 and not @game.is_over()
+  @is_under_way() and @computer is not none and @game.turn == 1
 }
 
 // Plays half of the computer's turn, so that the player can watch each half.
@@ -339,7 +339,7 @@ fn App.press_in_printout(edit self, key: Key, first_line: Size) {
     :page_down | :end => @dialog = :printout(last)
     :escape => @dialog = :closed
     :char('n') => @deal_again()
-    :char('q') => @ask_to_quit()
+    :char('q') => @quit_or_ask()
     else => {}
   }
 }

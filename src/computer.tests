@@ -3,7 +3,8 @@ import extra/term_ui as ui
 import ./rival
 import ./samples { costume_of, queen, red_set }
 import ./screens {
-  cast_rows, down, lose_game, marks_between, read_cast, read_marks, render, started, type_keys,
+  after_keys, cast_rows, down, lose_game, marks_between, read_cast, read_marks, render, started,
+  type_keys,
 }
 import ./view { computer_pause, notch_time }
 
@@ -36,6 +37,17 @@ test "the computer waits while the rules are open, or the window is too small" {
   }
 
   expect app.game.turn == 1 and app.game.phase is :drafting
+}
+
+test "the computer waits at the menu, even if it's to go first in the next game" {
+  var app = after_keys(7, "1{lose_game}n"), session = ui.Session.new((80, 24))
+  dealt = copy app.game
+  for _ in 0..3 {
+    expect render(edit session, edit app).contains("ONE WARDROBE")
+    session.advance(computer_pause)
+  }
+
+  expect dealt.turn == 1 and app.game == dealt
 }
 
 test "the computer's rearrangement is shown and marked before it's laid down" {

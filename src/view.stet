@@ -79,9 +79,8 @@ fn table_top(app: App, gap: Size) -> Frame {
   area = (paint.columns, 14 + 2 * gap)
   whole = (paint.columns, page.rows - 2)
   match app.dialog {
-    :closed => {}
-    :menu => page.put_frame(0, 0, dialogs.menu(app.has_notes, whole))
-    :rules(_) => page.put_frame(0, 0, dialogs.rules(whole))
+    :closed => if not app.has_begun { page.put_frame(0, 0, dialogs.menu(app.has_notes, whole)) }
+    :rules => page.put_frame(0, 0, dialogs.rules(whole))
     :confirm_quit(_) => page.put_frame(25, 4 + gap, dialogs.confirm_quit())
     :picker(selected) => page.put_frame(0, 1, dialogs.picker(app, selected, area))
     :hint(hint) => page.put_frame(0, 1, dialogs.hint(app, hint, area))
@@ -112,13 +111,13 @@ fn cast(app: App) -> Frame {
 
 fn keys(app: App) -> List<(Str, Str)> {
   match (app.dialog, app.game.phase) {
-    (:menu, _) => [
+    (:closed, _) if not app.has_begun => [
       ("1 2 3", "start"),
       ("d", "notes on or off"),
       ("?", "how to play"),
       ("q", "quit"),
     ]
-    (:rules(_), _) => [("Any key", "back")]
+    (:rules, _) => [("Any key", "back")]
     (:confirm_quit(_), _) => [("y", "quit"), ("Any other key", "play on")]
     (:picker(_), _) => [("↑↓", "choose"), ("Space or 1-9", "put on"), ("Esc", "back")]
     (:hint(hint), _) if app.can_follow(hint) => [("Enter", "do it"), ("Esc", "back")]
@@ -137,16 +136,7 @@ fn keys(app: App) -> List<(Str, Str)> {
       ("?", "rules"),
       ("q", "quit"),
     ]
-    (:closed, :dressing) => [
-      ("←↑↓→", "move"),
-      ("Space", "put on"),
-      ("x", "off"),
-      ("u", "undo"),
-      ("b", "put back"),
-      ("h", "hint"),
-      ("Enter", "end"),
-      ("?", "rules"),
-    ].filter(((key, _)) => key != "b" or app.game.can_put_back())
+    (:closed, :dressing) => dressing_keys(app.game.can_put_back())
     (:closed, :won) => [
       ("p", "wardrobe plan"),
       ("n", "new game"),
@@ -155,4 +145,15 @@ fn keys(app: App) -> List<(Str, Str)> {
     ]
     (:closed, :drawn) => [("n", "new game"), ("Tab", "other cast"), ("q", "quit")]
   }
+}
+
+fn dressing_keys(can_put_back: Bool) -> List<(Str, Str)> {
+  var listed: List<(Str, Str)> = [
+    ("←↑↓→", "move"),
+    ("Space", "put on"),
+    ("x", "off"),
+    ("u", "undo"),
+  ]
+  if can_put_back { listed.push(("b", "put back")) }
+  listed + [("h", "hint"), ("Enter", "end"), ("?", "rules")]
 }

@@ -47,8 +47,6 @@ pub data App {
   just_struck: List<Text> = [],
   // The plan of each game that has been won, to be printed when the program ends.
   printouts: List<Text> = [],
-  // Whether an Esc has arrived that may yet turn out to be the first half of Alt-Esc.
-  is_holding_escape: Bool = false,
   has_quit: Bool = false,
 }
 

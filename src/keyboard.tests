@@ -3,8 +3,6 @@
 import sockets { FakeSignals }
 import system { FakeEnv, FakeLog, FakeStdin, FakeStdout }
 import unix { FakeTerminal }
-import extra/term_ui as ui
-import extra/tui
 import ./main
 import ./screens { draw_game, escape, lose_game, put_screen_back, send, started, type_keys }
 

@@ -7,6 +7,7 @@ import ./app { App }
 import ./dresser
 import ./games { Game }
 import ./garments { Kind }
+import ./keyboard
 import ./plays { Play, Role }
 import ./racks { Seat }
 import ./rival
@@ -126,7 +127,7 @@ pub fn send(edit session: ui.Session, edit app: App, keys: Str) -> Text {
   session.send_keys(keys)
   if keys.ends_with(escape) {
     _ = render(edit session, edit app)
-    session.advance(view.escape_wait)
+    session.advance(keyboard.escape_wait)
   }
 
   render(edit session, edit app)

@@ -1,22 +1,25 @@
 // Puts the screen together, and passes keys to the app.
 import extra/term_ui as ui
-import extra/tui { Frame, Key }
+import extra/tui { Frame }
 import ./app { App }
 import ./board
 import ./dialogs
 import ./games
+import ./keyboard
 import ./paint
 import ./racks { opposite }
 
 // How long the player gets to look at each half of the computer's turn.
 pub const computer_pause = 900ms
 pub const notch_time = 220ms
-pub const escape_wait = 10ms
 
 pub fn show(edit app: App) {
   ui.with_size((columns, rows) => {
     fits = columns >= paint.columns and rows >= paint.rows
-    read_keys(edit app, fits)
+    keyboard.on_key(key => {
+      if fits { app.press(key) } else { app.press_while_paused(key) }
+      if app.has_quit { ui.quit() }
+    })
 
     if not fits {
       if app.dialog is :confirm_quit(_) { return ui.text(dialogs.quit_question) }
@@ -34,33 +37,6 @@ pub fn show(edit app: App) {
       frame.put_frame((columns - page.columns) / 2, (rows - page.rows) / 2, page)
     })
   })
-}
-
-// Keys with Alt do nothing. The library marks all of those but Alt-Esc, which it gives as two Escs
-// together. So an Esc is held for a moment, and is dropped if another follows.
-fn read_keys(edit app: App, fits: Bool) {
-  ui.on_event(event => {
-    :key(key, :plain) = event else return false
-    if key is :escape {
-      app.is_holding_escape = not app.is_holding_escape
-    } else {
-      release_escape(edit app, fits)
-      press(edit app, key, fits)
-    }
-
-    true
-  })
-
-  if app.is_holding_escape and ui.after("escape", escape_wait) { release_escape(edit app, fits) }
-}
-
-fn release_escape(edit app: App, fits: Bool) {
-  if replace(edit app.is_holding_escape, false) { press(edit app, :escape, fits) }
-}
-
-fn press(edit app: App, key: Key, fits: Bool) {
-  if fits { app.press(key) } else { app.press_while_paused(key) }
-  if app.has_quit { ui.quit() }
 }
 
 // `gap` is the number of blank rows between the parts.

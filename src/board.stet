@@ -1,11 +1,15 @@
 // Pictures of the things on the table: the rack, a company's garments and its cast.
+import arrays
 import extra/tui { Frame, Style }
 import ./games { Game }
 import ./garments { Color, Garment, Kind, Look, Period }
 import ./paint { accent, dyed, faint, plain, strong }
 import ./plays { Notes, Play, Role, calls_for, cast_size }
-import ./racks { Place, Seat, hook_count, opposite, place_facing, section_count }
+import ./racks { Hook, Place, Seat, hook_count, opposite, place_facing, section_count }
 import ./wardrobes { Plan, Wardrobe, finished_roles, is_finished }
+
+// The Larks have the left half of the screen, and the Owls the right.
+pub fn company_column(seat: Seat) -> Int { paint.margin + seat * paint.columns / 2 }
 
 // Each company's play, and how much of its cast is dressed.
 pub fn scores(game: Game) -> Frame {
@@ -16,7 +20,7 @@ pub fn scores(game: Game) -> Frame {
     lights = "●".repeat(dressed) + "○".repeat(cast_size - dressed)
     style = if seat == game.turn { accent } else { plain }
     frame.put(
-      2 + 40 * seat,
+      company_column(seat),
       0,
       "{games.company_names[seat]} {lights} {wardrobe.play.script.title}",
       style,
@@ -26,44 +30,56 @@ pub fn scores(game: Game) -> Frame {
   frame
 }
 
-// Where each place's first hook is drawn, and the row of the rail that's next to it.
-table spot(place: Place) -> (Int, Int, Int) {
-  0 => (30, 5, 8)
-  1 => (56, 5, 8)
-  2 => (56, 1, 0)
-  3 => (30, 1, 0)
-  4 => (4, 1, 0)
-  5 => (4, 5, 8)
+// Where each place around the rack is drawn, in order. `column` and `row` are those of its first
+// garment's name, and `rail` is the row of the border next to it. A tag on that rail starts at
+// `tag_column`, which in the middle leaves room for the label that says who is facing it.
+table Spot      | column: Int | row: Int | rail: Int | tag_column: Int {
+  bottom_middle | 30          | 5        | 8         | 43
+  bottom_right  | 56          | 5        | 8         | 59
+  top_right     | 56          | 1        | 0         | 59
+  top_middle    | 30          | 1        | 0         | 43
+  top_left      | 4           | 1        | 0         | 7
+  bottom_left   | 4           | 5        | 8         | 7
 }
+
+fn Spot.at(place: Place) -> Spot { Spot.all[place] }
+
+const facing_label_column = 23
+
+// The row between the top sections and the bottom ones.
+const middle_row = 4
 
 // Draws the rack as it was `spin` notches ago, and announces these struck notes across its middle.
 pub fn rack(game: Game, spin: Size, struck: [Text]) -> Frame {
   var frame = paint.box(paint.columns - 2, 9, faint)
-  frame.put(0, 4, "▼", plain)
-  frame.put(frame.columns - 1, 4, "▲", plain)
+  frame.put(0, middle_row, "▼", plain)
+  frame.put(frame.columns - 1, middle_row, "▲", plain)
   trunk = "{game.rack.trunk_size()} in the trunk"
   if struck.is_empty() {
-    paint.centered(edit frame, 4, "·  ·  ·  {trunk}  ·  ·  ·", faint)
+    paint.centered(edit frame, middle_row, "·  ·  ·  {trunk}  ·  ·  ·", faint)
   } else {
-    frame.put(2, 4, "Struck: {struck.join(", ")}", accent)
-    frame.put(frame.columns - 2 - trunk.size, 4, trunk, faint)
+    frame.put(paint.margin, middle_row, "Struck: {struck.join(", ")}", accent)
+    frame.put(frame.columns - paint.margin - trunk.size, middle_row, trunk, faint)
   }
 
   for place in 0..section_count {
-    (column, row, _) = spot(place)
+    spot = Spot.at(place)
     is_offered = game.phase is :drafting and place == place_facing(game.turn)
     for hook in 0..hook_count {
       garment = game.rack.garment_at((place + spin) % section_count, hook) else continue
-      if is_offered { frame.put(column - 2, row + hook, "{hook + 1}", accent) }
+      if is_offered {
+        frame.put(spot.column - "1 ".size, spot.row + hook, "{hook + 1}", accent)
+      }
+
       style = Style { ..dyed(garment.look.color), bold: is_offered }
-      frame.put(column, row + hook, garment.name(), style)
+      frame.put(spot.column, spot.row + hook, garment.name(), style)
     }
   }
 
   for seat in 0..2 {
-    (column, _, rail) = spot(place_facing(seat))
+    rail = Spot.at(place_facing(seat)).rail
     style = if seat == game.turn { accent } else { plain }
-    frame.put(column - 7, rail, "┤ facing the {games.company_names[seat]} ├", style)
+    frame.put(facing_label_column, rail, "┤ facing the {games.company_names[seat]} ├", style)
   }
 
   if game.phase is :drafting { tag_sections(edit frame, game) }
@@ -72,30 +88,28 @@ pub fn rack(game: Game, spin: Size, struck: [Text]) -> Frame {
 
 // Marks the section that each hook would send round to the other company.
 fn tag_sections(edit frame: Frame, game: Game) {
-  other = opposite(game.turn)
-  for hook in 0..hook_count {
-    var after = game.rack
-    if after.draft(game.turn, hook) is none or after.is_bare() { continue }
-    place = (place_facing(other) + game.rack.turned - after.turned).floor_mod(section_count)
-    (column, _, rail) = spot(place)
-    indent = if place == place_facing(0) or place == place_facing(1) { 13 } else { 3 }
-
+  other = games.company_names[opposite(game.turn)]
+  sent = arrays.map([0, 1, 2], hook => section_sent(game, hook))
+  for place in 0..section_count {
     // When some sections are empty, two hooks can send the same one.
-    tag = " {hooks_sending(game, after.turned)} → {games.company_names[other]} "
-    frame.put(column + indent, rail, tag, plain)
+    var keys = ""
+    for hook in 0..hook_count {
+      if sent[hook] == place { keys.add("{hook + 1}") }
+    }
+
+    spot = Spot.at(place)
+    if not keys.is_empty() {
+      frame.put(spot.tag_column, spot.rail, " {keys} → {other} ", plain)
+    }
   }
 }
 
-fn hooks_sending(game: Game, turned: Place) -> Text {
-  var keys = ""
-  for hook in 0..hook_count {
-    var after = game.rack
-    if after.draft(game.turn, hook) is not none and after.turned == turned {
-      keys.add("{hook + 1}")
-    }
-  }
-
-  keys
+// Returns the present place of the section that a draft from this hook would bring to the other
+// company. Returns none if the hook is empty, or has the last garment.
+fn section_sent(game: Game, hook: Hook) -> Place? {
+  var after = game.rack
+  if after.draft(game.turn, hook) is none or after.is_bare() { return none }
+  (place_facing(opposite(game.turn)) + game.rack.turned - after.turned).floor_mod(section_count)
 }
 
 table initial(kind: Kind) -> Str {

@@ -4,40 +4,52 @@ import ./app { App, printout_rows }
 import ./board
 import ./garments { Garment }
 import ./hints { Hint }
-import ./paint { accent, dyed, faint }
+import ./paint { accent, dyed, faint, margin }
 import ./plays { Play, Role }
 import ./wardrobes
 
 fn titled(title: Str, area: (Int, Int)) -> Frame {
   var frame = paint.box(area.0, area.1, accent)
-  frame.put(2, 0, " {title} ", accent)
+  frame.put(margin, 0, " {title} ", accent)
   frame
 }
+
+// The columns of a row in the picker, after its number.
+const name_column = 4
+const mismatch_column = 24
+const note_column = 34
+const note_width = 12
 
 pub fn picker(app: App, selected: Size, area: (Int, Int)) -> Frame {
   var frame = titled("Which {app.kind.name} for the {app.wardrobe().play.name(app.role)}?", area)
   choices = app.choices()
   required = app.wardrobe().play.theme_for(app.role)
+
+  // The column for a broken note takes up no room if the role has none.
+  wearers_column = note_column + if required is none { 0 } else { note_width }
   room = frame.rows - 2
   first = max(selected + 1 - room, 0)
   for at in first..min(first + room, choices.size) {
     garment = choices[at]
     row = 1 + at - first
-    if at < 9 { frame.put(2, row, "{at + 1}", accent) }
-    frame.put(4, row, garment.name(), Style { ..dyed(garment.look.color), reverse: at == selected })
+    if at < 9 { frame.put(margin, row, "{at + 1}", accent) }
+    frame.put(name_column, row, garment.name(), Style {
+      ..dyed(garment.look.color),
+      reverse: at == selected,
+    })
 
     var costume = app.fitting[app.role]
     costume.set(garment.kind, garment.look)
-    if not costume.matches() { frame.put(24, row, "mismatch", paint.warning) }
+    if not costume.matches() { frame.put(mismatch_column, row, "mismatch", paint.warning) }
     if required is some(theme) and not theme.allows(garment.look) {
-      frame.put(34, row, "not {theme.name()}", paint.warning)
+      frame.put(note_column, row, "not {theme.name()}", paint.warning)
     }
 
     (remark, style) = wearers(app, garment)
-    frame.put(if required is none { 34 } else { 46 }, row, remark, style)
+    frame.put(wearers_column, row, remark, style)
   }
 
-  if first + room < choices.size { frame.put(2, frame.rows - 1, " ↓ more ", accent) }
+  if first + room < choices.size { frame.put(margin, frame.rows - 1, " ↓ more ", accent) }
   frame
 }
 
@@ -58,7 +70,7 @@ pub fn hint(app: App, hint: Hint, area: (Int, Int)) -> Frame {
   var frame = titled("Hint", area)
   wardrobe = app.wardrobe()
   frame.put(
-    2,
+    margin,
     1,
     match hint.pick {
       some(pick) => {
@@ -73,15 +85,25 @@ pub fn hint(app: App, hint: Hint, area: (Int, Int)) -> Frame {
 
   newcomers = wardrobes.finished_roles(hint.plan)
     .filter(role => not wardrobes.is_finished(wardrobe.plan, role))
-  frame.put(2, 2, "Newly dressed: {names(wardrobe.play, newcomers)}", paint.plain)
+  frame.put(margin, 2, "Newly dressed: {names(wardrobe.play, newcomers)}", paint.plain)
   if hint.pick is some(pick) and app.game.would_strike(pick.hook) {
-    frame.put(2, 3, "Taking it strikes a rival's note, so it can't be put back.", paint.warning)
+    frame.put(
+      margin,
+      3,
+      "Taking it strikes a rival's note, so it can't be put back.",
+      paint.warning,
+    )
   }
 
   var cast = board.cast(wardrobe, hint.plan, "After")
   board.mark_changes(edit cast, wardrobe.play, app.shown_plan(), hint.plan)
-  frame.put_frame(2, 4, cast)
-  frame.put(2, 12, "+ put on    * changed    - taken off    The cast as it is now is below.", faint)
+  frame.put_frame(margin, 4, cast)
+  frame.put(
+    margin,
+    12,
+    "+ put on    * changed    - taken off    The cast as it is now is below.",
+    faint,
+  )
   frame
 }
 
@@ -94,7 +116,7 @@ pub fn printout(app: App, first_line: Size, area: (Int, Int)) -> Frame {
     dye_looks(edit frame, 4, top + row, line)
   }
 
-  if lines.size > printout_rows { frame.put(2, frame.rows - 1, " ↓ more ", accent) }
+  if lines.size > printout_rows { frame.put(margin, frame.rows - 1, " ↓ more ", accent) }
   frame
 }
 
@@ -169,7 +191,7 @@ pub fn rules(area: (Int, Int)) -> Frame {
   var frame = titled("How to play", area)
   top = (frame.rows - rule_lines.size + 1) / 2
   for row, (heading, line) in rule_lines {
-    frame.put(2, top + row, heading, paint.strong)
+    frame.put(margin, top + row, heading, paint.strong)
     frame.put(10, top + row, line, paint.plain)
   }
 

@@ -6,6 +6,9 @@ import ./garments { Color }
 pub const columns = 80
 pub const rows = 24
 
+// How far text is kept from the edge of the screen or of a box.
+pub const margin = 2
+
 pub const plain = Style {}
 pub const faint = Style { dim: true }
 pub const strong = Style { bold: true }

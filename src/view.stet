@@ -46,10 +46,14 @@ fn table_top(app: App, gap: Size) -> Frame {
   page.put_frame(0, 0, board.scores(game))
   page.put_frame(1, 1 + gap, board.rack(game, app.spin, app.just_struck))
   for seat in 0..2 {
-    page.put_frame(2 + 40 * seat, 10 + 2 * gap, board.collection(game.wardrobes[seat], seat))
+    page.put_frame(
+      board.company_column(seat),
+      10 + 2 * gap,
+      board.collection(game.wardrobes[seat], seat),
+    )
   }
 
-  page.put_frame(2, 15 + 3 * gap, cast(app))
+  page.put_frame(paint.margin, 15 + 3 * gap, cast(app))
 
   // The dialogs that are about costumes leave the cast in sight.
   area = (paint.columns, 14 + 2 * gap)

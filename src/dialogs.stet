@@ -1,4 +1,5 @@
-// The boxes that open over the table. Each fills an area of the given columns and rows.
+// The menu, and the boxes that open over it or the table. The quit question has a size of its own,
+// and each of the others fills an area of the given columns and rows.
 import extra/tui { Frame, Style }
 import ./app { App, printout_rows }
 import ./board

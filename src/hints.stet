@@ -17,7 +17,7 @@ pub data Hint { pick: Pick?, plan: Plan }
 pub fn find(game: Game) -> Hint? {
   claim never panics except ["deep recursion"]
   claim terminates
-  claim if result is some(hint) { is_true(game, hint) }
+  claim if result is some(hint) { completes_a_costume(game, hint) }
 
   // No move dresses more than the hint does, and there's a hint whenever a move dresses anyone new.
   claim is_most(game, hook_count, dressed_count(result?.plan else game.wardrobes[game.turn].plan))
@@ -85,9 +85,9 @@ spec fn is_most(game: Game, hooks: Int, limit: Int) -> Bool {
     }
 }
 
-// Returns whether the hint's garment is there to take and is used in a finished costume, and its
-// plan then stands and dresses someone new. Only `find`'s claim and the tests call this.
-fn is_true(game: Game, hint: Hint) -> Bool {
+// What `find` claims of every hint: any garment that it names is there to take and is worn in a
+// finished costume, and its plan then stands and dresses someone new.
+fn completes_a_costume(game: Game, hint: Hint) -> Bool {
   claim never panics
   claim terminates
 

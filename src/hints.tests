@@ -21,17 +21,21 @@ test "a garment gets no credit for a costume that could be made without it" {
   expect hint.pick is none
 }
 
-test "the check rejects the wrong hook, an idle garment, a missing one and a plan that adds nothing" {
+test "no costume is completed by the wrong hook, an idle or missing garment, or an empty plan" {
   game = game_owning(cards("red Tudor hat"), cards("blue Deco coat, gold Tudor coat, red Deco hat"))
   hint = find(game) else panic("there's no hint")
-  expect not is_true(game, Hint {
+  expect not completes_a_costume(game, Hint {
     ..hint,
     pick: Pick { hook: 0, garment: card("gold Tudor coat") },
   })
 
-  expect not is_true(game, Hint { ..hint, pick: Pick { hook: 0, garment: card("blue Deco coat") } })
-  expect not is_true(game, Hint { ..hint, pick: none })
-  expect not is_true(game, Hint { pick: none, plan: wardrobes.empty_plan })
+  expect not completes_a_costume(game, Hint {
+    ..hint,
+    pick: Pick { hook: 0, garment: card("blue Deco coat") },
+  })
+
+  expect not completes_a_costume(game, Hint { ..hint, pick: none })
+  expect not completes_a_costume(game, Hint { pick: none, plan: wardrobes.empty_plan })
 }
 
 test "following every hint is legal, and leaves nobody who could still be dressed" (seed: Int) {

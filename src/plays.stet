@@ -80,14 +80,9 @@ pub fn Play.note_text(self, role: Role, theme: Theme) -> Text {
   "The {@name(role)} wears {theme.name()}"
 }
 
-// Returns the first scene that has both roles on stage, counting from 0.
-pub fn Play.scene_with(self, one: Role, other: Role) -> Int? {
-  @chart.find_where(scene => scene.has(one) and scene.has(other))
-}
-
 // Returns whether these are two different roles that are ever on stage together.
 pub fn Play.meets(self, one: Role, other: Role) -> Bool {
-  one != other and @scene_with(one, other) is not none
+  one != other and @chart.any(scene => scene.has(one) and scene.has(other))
 }
 
 // Returns whether `giver` is in the scene before the straight-on, and `taker` in the one after it.

@@ -1,7 +1,7 @@
 test "two roles meet only if a scene has them both" {
   play = Play { script: scripts[0], chart: charts[0] }
-  expect play.scene_with(0, 5) == 3 and play.meets(5, 0)
-  expect play.scene_with(0, 3) is none and not play.meets(0, 3)
+  expect play.chart[3].has(0) and play.chart[3].has(5) and play.meets(5, 0)
+  expect not play.chart.any(scene => scene.has(0) and scene.has(3)) and not play.meets(0, 3)
   expect not play.meets(0, 0)
 }
 

@@ -1,4 +1,4 @@
-// The winner's wardrobe plan. It's plain ASCII, at most 76 columns wide, so that it prints
+// The winner's wardrobe plan. It's plain ASCII, at most 75 columns wide, so that it prints
 // anywhere.
 import ./garments { Garment, Kind }
 import ./plays { Play, Role, Scene, scene_count }

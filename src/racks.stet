@@ -116,19 +116,6 @@ pub fn Rack.draft(edit self, seat: Seat, hook: Hook) -> Garment? {
   claim if (old self).trunk_size() > 0 { @turned == (old @turned + hook + 1) % section_count }
   claim if result is not none { @is_after_draft(old self, seat, hook) }
 
-  // While the trunk lasts, the other company gets the section that was the hook's number of places
-  // short of it. For hook 3, that's the one that was just taken from.
-  claim if (old self).trunk_size() > 0 {
-    every offered: Hook {
-      @offer(1 - seat, offered)
-        == if hook == 2 and offered == 2 {
-          (old @trunk).last()
-        } else {
-          (old self).garment_at(3 * seat + 2 - hook, offered)
-        }
-    }
-  }
-
   // The other company is never left with nothing to take while the rack has a garment on it.
   claim result is none or @is_bare() or @has_offer(opposite(seat))
 

@@ -1,5 +1,4 @@
 // Reads the keys that are pressed by themselves, and drops those with Alt or another modifier.
-import bytes
 import extra/term_ui as ui
 import extra/tui { Key }
 
@@ -7,35 +6,31 @@ pub const escape_wait = 10ms
 
 // The library marks every key with Alt but Alt-Esc, which it gives as two Escs together. So an Esc
 // is held for a moment, and is dropped if another follows.
-type Escape { is_held: Bool = false }
-
-Escape is bytes.Bytes
-
 pub fn on_key(press: fn(Key)) {
-  ui.with_state(
-    "keyboard",
-    "escape",
-    Escape {},
-    bytes.try_decode<Escape>,
-    bytes.encode_to<Escape>,
-    (edit escape) => {
-      ui.on_event(event => {
-        :key(key, :plain) = event else return false
-        if key is :escape {
-          escape.is_held = not escape.is_held
-        } else {
-          escape.release(press)
-          press(key)
-        }
+  ui.with_state("keyboard", "escape", false, read_flag, write_flag, (edit is_held) => {
+    ui.on_event(event => {
+      :key(key, :plain) = event else return false
+      if key is :escape {
+        is_held = not is_held
+      } else {
+        release_escape(edit is_held, press)
+        press(key)
+      }
 
-        true
-      })
+      true
+    })
 
-      if escape.is_held and ui.after("escape", escape_wait) { escape.release(press) }
-    },
-  )
+    if is_held and ui.after("escape", escape_wait) { release_escape(edit is_held, press) }
+  })
 }
 
-fn Escape.release(edit self, press: fn(Key)) {
-  if replace(edit @is_held, false) { press(:escape) }
+fn release_escape(edit is_held: Bool, press: fn(Key)) {
+  if replace(edit is_held, false) { press(:escape) }
 }
+
+// The library keeps a component's state as bytes.
+fn write_flag(flag: Bool, edit kept: List<u8>) {
+  kept.push(if flag { 1 } else { 0 })
+}
+
+fn read_flag(kept: [u8]) -> Bool? { (try kept.first()) == 1 }

@@ -22,12 +22,6 @@
 13. The two companies' notes differ in color and in period.
 
 ## Other rules
-- If the garments run out first, the game is a draw, even if one company has dressed more.
-- The company that goes second gets no last turn after the first has won.
-- If two notes together leave a company unable to win, neither is struck.
-- The deck has one garment for each of 3 kinds, 4 colors and 4 periods. The rack holds 18 of them.
-- The Larks go first in the first game, and the companies alternate after that.
-- The computer plays the Owls. If it wins, its plan is shown and printed too.
 - Both plays in a game have the same scene chart, and every chart can be dressed with nine garments.
 - Nothing is hidden but the order of the trunk, and the computer doesn't look at that.
 - Garments are never discarded, and a company may keep any number that nobody wears.

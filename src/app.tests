@@ -1,6 +1,6 @@
 // A turn at the table, from the draft to laying down, and how a game ends.
 import ./paint
-import ./samples { bride, captain, cards, costume_of, fool, ghost, herald, queen, red_set }
+import ./samples { bride, captain, cards, costume_of, fool, ghost, herald, parson, queen, red_set }
 import ./screens {
   after_keys, app_at, down, draw_game, escape, left, message_on, right, screen_of, started, turns,
   type_keys, up, useful_keys, with_queen_fitted, won_by,
@@ -54,6 +54,16 @@ test "a costume is put on piece by piece, and laid down when the turn ends" {
 
   expect type_keys(edit app, "\r").contains("Larks ●○○○○○")
   expect type_keys(edit app, "\t").contains("✓ red")
+}
+
+test "README.md's first costume goes as it says" {
+  var app = after_keys(7, "3{"1\r".repeat(4)}")
+  expect app.wardrobe().garments == cards("red Rococo shoes, green Deco hat")
+  expect type_keys(edit app, "2{down.repeat(3)}    ")
+    .contains("›Parson      ● · ● ● ·   green Deco    green Rococo                ✓ green")
+  expect message_on(type_keys(edit app, "\r"))
+    == "The Larks took the green Rococo coat and dressed 1 more. Owls to play."
+  expect not app.game.wardrobes[0].play.keeps_apart(bride, parson)
 }
 
 test "x, Backspace or Delete takes off just the piece at the cursor" {

@@ -1,5 +1,4 @@
 // Pictures of the things on the table: the rack, a company's garments and its cast.
-import arrays
 import extra/tui { Frame, Style }
 import ./games { Game }
 import ./garments { Color, Garment, Kind, Look, Period }
@@ -89,7 +88,7 @@ pub fn rack(game: Game, spin: Size, struck: [Text]) -> Frame {
 // Marks the section that each hook would send round to the other company.
 fn tag_sections(edit frame: Frame, game: Game) {
   other = games.company_names[opposite(game.turn)]
-  sent = arrays.map([0, 1, 2], hook => section_sent(game, hook))
+  sent = List.filled_by(hook_count, hook => section_sent(game, hook))
   for place in 0..section_count {
     // When some sections are empty, two hooks can send the same one.
     var keys = ""

@@ -1,9 +1,10 @@
 // A turn at the table, from the draft to laying down, and how a game ends.
+import extra/term_ui as ui
 import ./paint
 import ./samples { bride, captain, cards, costume_of, fool, ghost, herald, parson, queen, red_set }
 import ./screens {
-  after_keys, app_at, down, draw_game, escape, left, message_on, right, screen_of, started, turns,
-  type_keys, up, useful_keys, with_queen_fitted, won_by,
+  after_keys, app_at, down, draw_game, escape, left, message_on, right, screen_of, started,
+  to_first_costume, turns, type_keys, up, useful_keys, with_queen_fitted, won_by,
 }
 
 test "a number takes a garment, and Enter passes the turn" {
@@ -57,7 +58,7 @@ test "a costume is put on piece by piece, and laid down when the turn ends" {
 }
 
 test "README.md's first costume goes as it says" {
-  var app = after_keys(7, "3{"1\r".repeat(4)}")
+  var app = after_keys(7, to_first_costume)
   expect app.wardrobe().garments == cards("red Rococo shoes, green Deco hat")
   expect type_keys(edit app, "2{down.repeat(3)}    ")
     .contains("›Parson      ● · ● ● ·   green Deco    green Rococo                ✓ green")
@@ -168,8 +169,9 @@ test "whatever is typed, no garment is shown twice in a scene and every message 
     left,
     escape,
   ]
+  var session = ui.Session.new((80, 24))
   for _ in 0..300 {
-    _ = type_keys(edit app, keys[rng.below(keys.size)])
+    _ = screens.send(edit session, edit app, keys[rng.below(keys.size)])
     plan = app.shown_plan()
     expect app.message.char_count() < paint.columns
     expect app.wardrobe().play.chart.all(scene => scene.all(one => scene.all(other => {

@@ -10,7 +10,7 @@ import ./plays
 import ./samples { costume_of, fool, herald, parson, queen, usurper }
 import ./screens {
   after_keys, app_owning, cast_rows, escape, marks_between, message_on, notes_of, read_cast,
-  read_marks, started, turns, type_keys, windows,
+  read_marks, started, to_first_costume, turns, type_keys, windows,
 }
 import ./wardrobes
 
@@ -27,7 +27,7 @@ test "a hint is shown, and is followed only at Enter" {
 }
 
 test "Space follows a hint, as Enter does" {
-  var app = after_keys(7, "3{"1\r".repeat(4)}")
+  var app = after_keys(7, to_first_costume)
   expect type_keys(edit app, "h").contains("The green Rococo coat on hook 2 completes a costume.")
 
   var twin = copy app

@@ -1,8 +1,8 @@
 // The line at the bottom of the screen that lists the keys.
 import random
 import ./screens {
-  after_keys, draw_game, escape, line_of_keys, lose_game, screen_of, started, turns, type_keys,
-  useful_keys,
+  after_keys, draw_game, escape, line_of_keys, lose_game, screen_of, started, to_first_costume,
+  turns, type_keys, useful_keys,
 }
 
 test "the line of keys has b only while a person is dressing, and fits in 80 columns" {
@@ -50,7 +50,7 @@ test "all through a game, the line of keys lists b exactly when b would put the 
 test "the line of keys suits the computer's turn, a hint, the plan, a win and a draw" {
   cases: List<(Text, Text)> = [
     ("11\r", "Space hurry the Owls  q quit"),
-    ("3{"1\r".repeat(4)}h", "Enter do it  Esc back"),
+    ("{to_first_costume}h", "Enter do it  Esc back"),
     ("1{lose_game}", "↑↓ scroll  Esc see the table  n new game  q quit and print"),
     ("1{lose_game}{escape}", "p wardrobe plan  n new game  Tab other cast  q quit"),
     ("3{draw_game}", "n new game  Tab other cast  q quit"),

@@ -4,7 +4,9 @@ import sockets { FakeSignals }
 import system { FakeEnv, FakeLog, FakeStdin, FakeStdout }
 import unix { FakeTerminal }
 import ./main
-import ./screens { draw_game, escape, lose_game, put_screen_back, send, started, type_keys }
+import ./screens {
+  draw_game, escape, lose_game, put_screen_back, send, started, to_first_costume, type_keys,
+}
 
 with Env = FakeEnv.new(),
   Log = FakeLog.new(),
@@ -62,7 +64,7 @@ const routes: List<(Text, Text)> = [
   ("3\t", "Owls   scene"),
   ("31  ", "b put back"),
   ("31 ", "Which shoes"),
-  ("3{"1\r".repeat(4)}h", "Newly dressed"),
+  ("{to_first_costume}h", "Newly dressed"),
   ("3q", "Abandon this game?"),
   ("1{lose_game}", "WARDROBE PLAN"),
   ("3{draw_game}", "It's a draw."),

@@ -63,6 +63,10 @@ pub const lose_game = "123\r  ".repeat(24)
 // The same for both companies, which empties the rack and so draws a game between two people.
 pub const draw_game = "123\r".repeat(48)
 
+// With seed 7, these start a game between two people and play four turns. The Larks could then
+// finish their first costume with the garment on hook 2.
+pub const to_first_costume = "3{"1\r".repeat(4)}"
+
 // The smallest window, the sizes on each side of where the layout spreads out, and a large one.
 pub const windows: List<(Int, Int)> = [(80, 24), (81, 27), (80, 28), (133, 51)]
 

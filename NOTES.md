@@ -38,10 +38,10 @@
   always has the same notes, whether or not the earlier ones were played with theirs.
 - A garment that breaks a note is marked in the picker, and can be tried on. The cast marks a broken
   note, and a refusal names it, ahead of anything else that's wrong.
-- A hint chooses its hook and costumes whether or not its draft would strike a note, and then warns
-  "Taking it strikes a rival's note, so it can't be put back." After such a draft, b says "That draft
-  struck a director's note, so it can't be put back.", and the company keeps whatever it has tried on.
-  The note is announced until the next draft, even if that one is then put back.
+- A hint doesn't avoid a draft that would strike a note, but warns "Taking it strikes a rival's note,
+  so it can't be put back." After such a draft, the company keeps whatever it has tried on when b says
+  "That draft struck a director's note, so it can't be put back." The note is announced until the next
+  draft, even if that one is then put back.
 - Both computer levels go by the notes in force. In weighing what to send the player, the master also
   allows for the player's notes, and for any that its draft would strike.
 - The wardrobe plan lists the winner's color note, period note and straight-on, in that order, with
